@@ -1,0 +1,13 @@
+# Notes
+
+## Open questions about the spec
+- **What is a duplicate among paths?** We take a row's whole path as its identity, as a file system does. So `a/x` and `b/x` are two sound rows, and `a/b/a` isn't a loop. If keys are meant to be unique across the whole tree in this form too, those would have to be faults.
+- **What should flattening do when keys aren't unique?** The spec only promises a round trip for unique keys. We refuse to write parent or path rows that couldn't be read back, and say which nodes clash. Depth rows are always written.
+
+## Rules that must always hold
+1. A tree with unique keys comes back the same after it's flattened and rebuilt, in all three forms.
+2. Every node is under the parent that its row gives, and siblings follow row order.
+3. No row vanishes silently, and none appears twice. Each is either in the trees or listed as left out, and a row is left out only because of a fault that's reported.
+4. Every orphan, duplicate, loop and skipped depth is reported, with its rows, and sound rows are never refused.
+5. No depth of tree exhausts the stack, and no rows, however faulty, cause a crash or a hang.
+6. Work stays close to linear in the size of the rows.
