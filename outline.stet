@@ -1,0 +1,66 @@
+// The form that every conversion passes through: a forest's items in reading order, each with its
+// depth. Nothing here recurses, so the depth of a tree costs memory and not stack.
+
+// An item is a node of a tree, or a row. A root has depth 0.
+pub data Entry<Item> { item: read Item, depth: Size }
+
+// Each entry is followed by its descendants, and then by its next sibling. An Outline borrows its
+// items from the trees or rows that it was made from.
+pub type Outline<Item> { pub readonly entries: List<Entry<Item>> }
+
+pub fn of_trees<Node>(roots: [Node], children_of: fn(Node) -> List<read Node>) -> Outline<Node> {
+  var entries = List<Entry<Node>>(), pending = List<Entry<Node>>()
+
+  // Siblings are pushed in reverse, so that the first is popped first.
+  for root in reverse roots { pending.push(Entry { item: root, depth: 0 }) }
+  while pending.pop() is some(entry) {
+    for child in reverse children_of(entry.item) {
+      pending.push(Entry { item: child, depth: entry.depth + 1 })
+    }
+
+    entries.push(entry)
+  }
+
+  Outline { entries }
+}
+
+// An item whose node can't be built yet. Its children start at `children_at` in the list of
+// finished nodes.
+type Unfinished<Item> { item: read Item, children_at: Size }
+
+// Builds a node from each item and its finished children, and returns the roots. `build` is called
+// once for each item, children first, and its first failure ends the call.
+pub fn Outline.to_trees<Item, Node, E>(
+  self,
+  build: fn(Item, take List<Node>) -> Node fails E,
+) -> List<Node> fails E {
+  var unfinished = List<Unfinished<Item>>(), finished = List<Node>()
+  for entry in @entries {
+    finish_down_to(entry.depth, edit unfinished, edit finished, build)
+    unfinished.push(Unfinished { item: entry.item, children_at: finished.size })
+  }
+
+  finish_down_to(0, edit unfinished, edit finished, build)
+  finished
+}
+
+// Builds the unfinished items at `depth` and below, deepest first.
+fn finish_down_to<Item, Node, E>(
+  depth: Size,
+  edit unfinished: List<Unfinished<Item>>,
+  edit finished: List<Node>,
+  build: fn(Item, take List<Node>) -> Node fails E,
+) fails E {
+  while unfinished.size > depth and unfinished.pop() is some(parent) {
+    children = finished.split_off(parent.children_at)
+    finished.push(build(parent.item, children))
+  }
+}
+
+// Makes a row from each item and its depth, which is 0 for a root.
+pub fn Outline.to_depth_rows<Item, Row, E>(
+  self,
+  make_row: fn(Item, Size) -> Row fails E,
+) -> List<Row> fails E {
+  @entries.map(entry => make_row(entry.item, entry.depth))
+}

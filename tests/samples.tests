@@ -1,0 +1,39 @@
+// Trees that several test files use.
+
+pub data Tree { key: Int, children: List<Tree> = [] }
+
+pub fn tree(key: Int, take children: List<Tree> = []) -> Tree { Tree { key, children } }
+
+// 1 has the children 5 and 2, and 5 has the child 4. 3 is a second root.
+pub fn two_trees() -> List<Tree> { [tree(1, [tree(5, [tree(4)]), tree(2)]), tree(3)] }
+
+// Makes a forest of any shape, with unique keys that are in no particular order. Each pick adds a
+// node, which adopts some of the latest roots.
+pub fn forest(picks: [u8]) -> List<Tree> {
+  var roots = List<Tree>()
+  for at, pick in picks {
+    children = roots.split_off(max(roots.size - Int(pick % 4), 0))
+    roots.push(tree(Int(pick) * picks.size + at, children))
+  }
+
+  roots
+}
+
+// A tree with one node at each depth, whose key is that depth.
+pub fn chain(size: Size) -> List<Tree> {
+  var roots = List<Tree>()
+  for key in reverse 0..size { roots = [tree(key, roots)] }
+  roots
+}
+
+// Checks a chain with a loop, since == would run out of stack on a deep one.
+pub fn is_chain(roots: [Tree], size: Size) -> Bool {
+  var level = roots
+  for key in 0..size {
+    [only] = level else return false
+    if only.key != key { return false }
+    level = only.children
+  }
+
+  level.is_empty()
+}
