@@ -1,6 +1,8 @@
 // The form that every conversion passes through: a forest's items in reading order, each with its
 // depth. Nothing here recurses, so the depth of a tree costs memory and not stack.
 
+import ./arrange { Place }
+
 // An item is a node of a tree, or a row. A root has depth 0.
 pub data Entry<Item> { item: read Item, depth: Size }
 
@@ -22,6 +24,12 @@ pub fn of_trees<Node>(roots: [Node], children_of: fn(Node) -> List<read Node>) -
   }
 
   Outline { entries }
+}
+
+pub fn of_places<Row>(rows: [Row], places: [Place]) -> Outline<Row> {
+  from rows
+
+  Outline { entries: places.map(place => Entry { item: rows[place.row], depth: place.depth }) }
 }
 
 // An item whose node can't be built yet. Its children start at `children_at` in the list of

@@ -5,10 +5,16 @@
 
 pub module
 
+import ./faults
+import ./linking
 import ./outline
+import ./salvage
 
 pub type Outline<Item> = outline.Outline<Item>
 pub type Entry<Item> = outline.Entry<Item>
+pub type Salvage<Row> = salvage.Salvage<Row>
+pub type Fault = faults.Fault
+pub type Faulty = faults.Faulty
 
 // Reads trees whose nodes keep their children in a list.
 pub fn from_trees<Node>(roots: [Node], children_of: fn(Node) -> [Node]) -> Outline<Node> {
@@ -28,4 +34,29 @@ fn borrow_each<Node>(nodes: [Node]) -> List<read Node> {
   var borrowed = List<read Node>()
   for node in nodes { borrowed.push(node) }
   borrowed
+}
+
+// Reads rows that each have a key and their parent's key, which is none for a root. A parent may
+// come before or after its children. It fails with every orphan, duplicate and loop, if there are
+// any.
+pub fn from_parent_rows<Row, K: Key + Copy>(
+  rows: [Row],
+  key_of: fn(Row) -> K,
+  parent_of: fn(Row) -> K?,
+) -> Outline<Row> fails Faulty {
+  from rows
+
+  salvage.whole(salvage_parent_rows(rows, key_of, parent_of))
+}
+
+// Like from_parent_rows, but returns the faults beside the rows that are sound.
+pub fn salvage_parent_rows<Row, K: Key + Copy>(
+  rows: [Row],
+  key_of: fn(Row) -> K,
+  parent_of: fn(Row) -> K?,
+) -> Salvage<Row> {
+  from rows
+
+  linked = linking.by_parent_key(rows.size, at => key_of(rows[at]), at => parent_of(rows[at]))
+  salvage.of_rows(rows, linked)
 }

@@ -1,0 +1,46 @@
+// What can be wrong with rows. A row is named by its position in the input, counting from 0.
+
+pub type Fault =
+  // No row is this one's parent.
+  | orphan(Size)
+  // These rows have the same key. They're in order, and the first is the one that the key refers
+  // to.
+  | duplicate(List<Size>)
+  // Each of these rows has the next as its parent, and the last has the first, which is the
+  // earliest.
+  | parent_loop(List<Size>)
+
+// Returns the rows that the fault involves.
+pub fn Fault.rows(self) -> List<Size> {
+  match self {
+    :orphan(row) => [row]
+    :duplicate(rows) | :parent_loop(rows) => rows
+  }
+}
+
+internal fn Fault.first_row(self) -> Size {
+  match self {
+    :orphan(row) => row
+    :duplicate(rows) | :parent_loop(rows) => rows[0]
+  }
+}
+
+Fault is Shown {
+  fn text(self) -> Text {
+    match self {
+      :orphan(row) => "the parent of row {row} is missing"
+      :duplicate(rows) => "rows {listed(rows)} are duplicates"
+      :parent_loop([row]) => "row {row} is its own parent"
+      :parent_loop(rows) => "rows {listed(rows)} form a loop"
+    }
+  }
+}
+
+fn listed(rows: [Size]) -> Text { rows.map(row => "{row}").join(", ") }
+
+// The failure for rows that aren't sound. It has every fault, ordered by their first rows.
+pub data Faulty { faults: List<Fault> }
+
+Faulty is Shown {
+  fn text(self) -> Text { @faults.map(fault => "{fault}").join("; ") }
+}

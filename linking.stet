@@ -1,0 +1,50 @@
+// Works out each row's parent, and the faults that keep rows from having one.
+
+import ./arrange { Link }
+import ./faults { Fault }
+
+// There's one link for each row, and a fault for each row that's detached.
+pub data Linked { links: List<Link>, faults: List<Fault> }
+
+// The first row with each key, and the rows of each key that has several, by their first.
+type KeyIndex<K: Key> { first_rows: Map<K, Size>, duplicates: Map<Size, List<Size>> }
+
+fn index_keys<K: Key + Copy>(row_count: Size, key_at: fn(Size) -> K) -> KeyIndex<K> {
+  var first_rows = Map<K, Size>(), duplicates = Map<Size, List<Size>>()
+  first_rows.reserve(row_count)
+  for row in 0..row_count {
+    first = first_rows.get_or_insert(key_at(row), row)
+    if first != row { duplicates.get_or_insert_by(first, () => [first]).push(row) }
+  }
+
+  KeyIndex { first_rows, duplicates }
+}
+
+// Reports each group of duplicates, and detaches all of its rows but the first.
+fn Linked.add_duplicates(edit self, duplicates: Map<Size, List<Size>>) {
+  for _, rows in duplicates {
+    for row in rows[1..] { @links[row] = :detached }
+    @faults.push(:duplicate(rows))
+  }
+}
+
+pub fn by_parent_key<K: Key + Copy>(
+  row_count: Size,
+  key_at: fn(Size) -> K,
+  parent_at: fn(Size) -> K?,
+) -> Linked {
+  index = index_keys(row_count, key_at)
+  var linked = Linked { links: List.filled(row_count, Link.root), faults: [] }
+  for row in 0..row_count {
+    parent_key = parent_at(row) else continue
+    if index.first_rows.get(parent_key) is some(parent) {
+      linked.links[row] = :child_of(parent)
+    } else {
+      linked.links[row] = :detached
+      linked.faults.push(:orphan(row))
+    }
+  }
+
+  linked.add_duplicates(index.duplicates)
+  linked
+}

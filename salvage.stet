@@ -1,0 +1,33 @@
+// Sorts linked rows into those that make trees and those that don't.
+
+import ./arrange
+import ./faults { Fault, Faulty }
+import ./linking { Linked }
+import ./outline { Outline }
+
+// Each row is either in `sound` or in `left_out`.
+pub data Salvage<Row> {
+  // The roots and their descendants, apart from faulty rows and everything under them.
+  sound: Outline<Row>,
+  // Every fault, ordered by their first rows.
+  faults: List<Fault>,
+  // The positions of the other rows, in order.
+  left_out: List<Size>,
+}
+
+pub fn of_rows<Row>(rows: [Row], take linked: Linked) -> Salvage<Row> {
+  from rows
+
+  places = arrange.reading_order(linked.links)
+  left_out = arrange.left_out(rows.size, places)
+  var faults = take linked.faults
+  for found in arrange.loops(linked.links, left_out) { faults.push(:parent_loop(found)) }
+  faults.sort_by_int(fault => fault.first_row())
+  Salvage { sound: outline.of_places(rows, places), faults, left_out }
+}
+
+// Returns the outline of all the rows, or fails if there was any fault.
+pub fn whole<Row>(take salvage: Salvage<Row>) -> Outline<Row> fails Faulty {
+  if not salvage.faults.is_empty() { fail Faulty { faults: salvage.faults } }
+  salvage.sound
+}

@@ -1,0 +1,58 @@
+import tree_rows { Faulty, Salvage }
+import ./samples { Tree, is_chain, tree, two_trees }
+
+// A key, and its parent's.
+type Row = (Int, Int?)
+
+fn build(row: Row, take children: List<Tree>) -> Tree { tree(row.0, children) }
+
+fn rebuild(rows: [Row]) -> List<Tree> {
+  tree_rows.from_parent_rows(rows, row => row.0, row => row.1).to_trees(build)
+}
+
+fn salvage(rows: [Row]) -> Salvage<Row> {
+  tree_rows.salvage_parent_rows(rows, row => row.0, row => row.1)
+}
+
+test "siblings follow row order, wherever their parent is" {
+  expect rebuild([(4, 5), (5, 1), (1, none), (3, none), (2, 1)]) == two_trees()
+  expect rebuild([]) == []
+}
+
+test "every fault is reported at once, and the sound rows can be salvaged" {
+  rows: List<Row> = [
+    (1, none),
+    (2, 99),
+    (3, 2),  // This is under an orphan.
+    (4, 6),  // This leads into a loop, and isn't part of it.
+    (5, 7),
+    (6, 5),
+    (7, 6),
+    (8, 8),
+    (1, none),
+    (9, 1),
+    (1, 98),
+  ]
+
+  found = salvage(rows)
+  expect found.faults
+    == [:duplicate([0, 8, 10]), :orphan(1), :parent_loop([4, 6, 5]), :parent_loop([7]), :orphan(10)]
+
+  expect found.left_out == [1, 2, 3, 4, 5, 6, 7, 8, 10]
+  expect found.sound.to_trees(build) == [tree(1, [tree(9)])]
+  expect rebuild(rows) fails Faulty { faults: found.faults }
+  expect found.faults.map(fault => fault.rows()) == [[0, 8, 10], [1], [4, 6, 5], [7], [10]]
+  expect "{Faulty { faults: found.faults[..4].list() }}"
+    == "rows 0, 8, 10 are duplicates; the parent of row 1 is missing; rows 4, 6, 5 form a loop; "
+      + "row 7 is its own parent"
+}
+
+test "a very deep tree is rebuilt, and a very long loop is reported" {
+  size = 200_000
+  var rows: List<Row> = List.filled_by(size, key => (key, some(key - 1)))
+  rows[0].1 = none
+  expect is_chain(rebuild(rows), size)
+
+  rows[0].1 = size - 1
+  expect salvage(rows).faults is [:parent_loop(found)] and found.size == size
+}
