@@ -18,7 +18,12 @@ pub fn Fault.rows(self) -> List<Size> {
   }
 }
 
-internal fn Fault.first_row(self) -> Size {
+pub fn in_order(take faults: List<Fault>) -> List<Fault> {
+  faults.sort_by_int(fault => fault.first_row())
+  faults
+}
+
+fn Fault.first_row(self) -> Size {
   match self {
     :orphan(row) => row
     :duplicate(rows) | :parent_loop(rows) => rows[0]

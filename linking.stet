@@ -1,7 +1,7 @@
 // Works out each row's parent, and the faults that keep rows from having one.
 
 import ./arrange { Link }
-import ./faults { Fault }
+import ./faults { Fault, Faulty }
 
 // There's one link for each row, and a fault for each row that's detached.
 pub data Linked { links: List<Link>, faults: List<Fault> }
@@ -18,6 +18,13 @@ fn index_keys<K: Key + Copy>(row_count: Size, key_at: fn(Size) -> K) -> KeyIndex
   }
 
   KeyIndex { first_rows, duplicates }
+}
+
+pub fn refuse_duplicates<K: Key + Copy>(row_count: Size, key_at: fn(Size) -> K) fails Faulty {
+  duplicates = index_keys(row_count, key_at).duplicates
+  if not duplicates.is_empty() {
+    fail Faulty { faults: faults.in_order(duplicates.map((_, rows) => Fault.duplicate(rows))) }
+  }
 }
 
 // Reports each group of duplicates, and detaches all of its rows but the first.

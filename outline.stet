@@ -2,6 +2,8 @@
 // depth. Nothing here recurses, so the depth of a tree costs memory and not stack.
 
 import ./arrange { Place }
+import ./faults { Faulty }
+import ./linking
 
 // An item is a node of a tree, or a row. A root has depth 0.
 pub data Entry<Item> { item: read Item, depth: Size }
@@ -71,4 +73,33 @@ pub fn Outline.to_depth_rows<Item, Row, E>(
   make_row: fn(Item, Size) -> Row fails E,
 ) -> List<Row> fails E {
   @entries.map(entry => make_row(entry.item, entry.depth))
+}
+
+// Makes a row from each item and its parent's key, which is none for a root. Rows that shared a key
+// couldn't be read back, so it first fails with any duplicates, named by their positions in
+// `entries`.
+pub fn Outline.to_parent_rows<Item, K: Key + Copy, Row: Owned, E>(
+  self,
+  key_of: fn(Item) -> K,
+  make_row: fn(Item, K?) -> Row fails E,
+) -> List<Row> fails E | Faulty {
+  keys = @entries.map(entry => key_of(entry.item))
+  linking.refuse_duplicates(keys.size, at => keys[at])
+  parents = @parents()
+  List.filled_by(
+    keys.size,
+    at => make_row(@entries[at].item, parents[at].map(parent => keys[parent])),
+  )
+}
+
+// Returns the position of each entry's parent.
+fn Outline.parents(self) -> List<Size?> {
+  var parents = List<Size?>(), ancestors = List<Size>()
+  for at, entry in @entries {
+    ancestors.truncate(entry.depth)
+    parents.push(ancestors.last())
+    ancestors.push(at)
+  }
+
+  parents
 }

@@ -20,10 +20,12 @@ pub fn of_rows<Row>(rows: [Row], take linked: Linked) -> Salvage<Row> {
 
   places = arrange.reading_order(linked.links)
   left_out = arrange.left_out(rows.size, places)
-  var faults = take linked.faults
-  for found in arrange.loops(linked.links, left_out) { faults.push(:parent_loop(found)) }
-  faults.sort_by_int(fault => fault.first_row())
-  Salvage { sound: outline.of_places(rows, places), faults, left_out }
+  loops = arrange.loops(linked.links, left_out).map(found => Fault.parent_loop(found))
+  Salvage {
+    sound: outline.of_places(rows, places),
+    faults: faults.in_order(linked.faults + loops),
+    left_out,
+  }
 }
 
 // Returns the outline of all the rows, or fails if there was any fault.

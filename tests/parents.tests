@@ -1,5 +1,5 @@
 import tree_rows { Faulty, Salvage }
-import ./samples { Tree, is_chain, tree, two_trees }
+import ./samples { Tree, chain, forest, is_chain, tree, two_trees }
 
 // A key, and its parent's.
 type Row = (Int, Int?)
@@ -12,6 +12,25 @@ fn rebuild(rows: [Row]) -> List<Tree> {
 
 fn salvage(rows: [Row]) -> Salvage<Row> {
   tree_rows.salvage_parent_rows(rows, row => row.0, row => row.1)
+}
+
+fn flatten(roots: [Tree]) -> List<Row> {
+  outline = tree_rows.from_trees(roots, node => node.children)
+  outline.to_parent_rows(node => node.key, (node, parent) => (node.key, parent))
+}
+
+test "each row is given its parent's key" {
+  expect flatten(two_trees()) == [(1, none), (5, 1), (4, 5), (2, 1), (3, none)]
+}
+
+test "trees come back the same" (picks: List<u8>) {
+  roots = forest(picks)
+  expect rebuild(flatten(roots)) == roots
+}
+
+test "trees that repeat a key aren't flattened" {
+  roots = [tree(1, [tree(2), tree(2)]), tree(3, [tree(1)])]
+  expect flatten(roots) fails Faulty { faults: [:duplicate([0, 4]), :duplicate([1, 2])] }
 }
 
 test "siblings follow row order, wherever their parent is" {
@@ -47,10 +66,9 @@ test "every fault is reported at once, and the sound rows can be salvaged" {
       + "row 7 is its own parent"
 }
 
-test "a very deep tree is rebuilt, and a very long loop is reported" {
+test "a very deep tree comes back, and a very long loop is reported" {
   size = 200_000
-  var rows: List<Row> = List.filled_by(size, key => (key, some(key - 1)))
-  rows[0].1 = none
+  var rows = flatten(chain(size))
   expect is_chain(rebuild(rows), size)
 
   rows[0].1 = size - 1
