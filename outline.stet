@@ -78,10 +78,10 @@ pub fn Outline.to_depth_rows<Item, Row, E>(
 // Makes a row from each item and its parent's key, which is none for a root. Rows that shared a key
 // couldn't be read back, so it first fails with any duplicates, named by their positions in
 // `entries`.
-pub fn Outline.to_parent_rows<Item, K: Key + Copy, Row: Owned, E>(
+pub fn Outline.to_parent_rows<Item, K: Key + Copy, Row, E>(
   self,
   key_of: fn(Item) -> K,
-  make_row: fn(Item, K?) -> Row fails E,
+  make_row: fn(Item, take K?) -> Row fails E,
 ) -> List<Row> fails E | Faulty {
   keys = @entries.map(entry => key_of(entry.item))
   linking.refuse_duplicates(keys.size, at => keys[at])

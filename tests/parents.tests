@@ -74,3 +74,13 @@ test "a very deep tree comes back, and a very long loop is reported" {
   rows[0].1 = size - 1
   expect salvage(rows).faults is [:parent_loop(found)] and found.size == size
 }
+
+data Folder { name: Text, folders: List<Folder> = [] }
+
+test "keys and rows may borrow text from the trees" {
+  roots = [Folder { name: "home", folders: [Folder { name: "ann" }] }]
+  outline = tree_rows.from_trees(roots, folder => folder.folders)
+  rows =
+    outline.to_parent_rows(folder => folder.name[..], (folder, parent) => (folder.name[..], parent))
+  expect rows == [("home", none), ("ann", "home")]
+}
