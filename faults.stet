@@ -9,11 +9,16 @@ pub type Fault =
   // Each of these rows has the next as its parent, and the last has the first, which is the
   // earliest.
   | parent_loop(List<Size>)
+  // The row is more than one level below the nearest earlier row that's shallower, which is the
+  // second number. If there's no such row, it's deeper than 0.
+  | skipped_depth(Size, Size?)
+  | negative_depth(Size)
 
 // Returns the rows that the fault involves.
 pub fn Fault.rows(self) -> List<Size> {
   match self {
-    :orphan(row) => [row]
+    :orphan(row) | :skipped_depth(row, none) | :negative_depth(row) => [row]
+    :skipped_depth(row, some(above)) => [row, above]
     :duplicate(rows) | :parent_loop(rows) => rows
   }
 }
@@ -25,7 +30,7 @@ pub fn in_order(take faults: List<Fault>) -> List<Fault> {
 
 fn Fault.first_row(self) -> Size {
   match self {
-    :orphan(row) => row
+    :orphan(row) | :skipped_depth(row, _) | :negative_depth(row) => row
     :duplicate(rows) | :parent_loop(rows) => rows[0]
   }
 }
@@ -37,6 +42,9 @@ Fault is Shown {
       :duplicate(rows) => "rows {listed(rows)} are duplicates"
       :parent_loop([row]) => "row {row} is its own parent"
       :parent_loop(rows) => "rows {listed(rows)} form a loop"
+      :skipped_depth(row, some(above)) => "row {row} skips a depth below row {above}"
+      :skipped_depth(row, none) => "row {row} skips a depth, with no root above it"
+      :negative_depth(row) => "row {row} has a negative depth"
     }
   }
 }

@@ -6,6 +6,15 @@ import ./faults { Fault, Faulty }
 // There's one link for each row, and a fault for each row that's detached.
 pub data Linked { links: List<Link>, faults: List<Fault> }
 
+fn Linked.all_roots(row_count: Size) -> Linked {
+  Linked { links: List.filled(row_count, Link.root), faults: [] }
+}
+
+fn Linked.detach(edit self, row: Size, take fault: Fault) {
+  @links[row] = :detached
+  @faults.push(fault)
+}
+
 // The first row with each key, and the rows of each key that has several, by their first.
 type KeyIndex<K: Key> { first_rows: Map<K, Size>, duplicates: Map<Size, List<Size>> }
 
@@ -41,17 +50,45 @@ pub fn by_parent_key<K: Key + Copy>(
   parent_at: fn(Size) -> K?,
 ) -> Linked {
   index = index_keys(row_count, key_at)
-  var linked = Linked { links: List.filled(row_count, Link.root), faults: [] }
+  var linked = Linked.all_roots(row_count)
   for row in 0..row_count {
     parent_key = parent_at(row) else continue
     if index.first_rows.get(parent_key) is some(parent) {
       linked.links[row] = :child_of(parent)
     } else {
-      linked.links[row] = :detached
-      linked.faults.push(:orphan(row))
+      linked.detach(row, :orphan(row))
     }
   }
 
   linked.add_duplicates(index.duplicates)
+  linked
+}
+
+// A row belongs under the nearest earlier row that's shallower, whether or not that one is sound.
+// So the rows below a faulty one are never given to some other parent.
+pub fn by_depth(depths: [Int]) -> Linked {
+  var linked = Linked.all_roots(depths.size), ancestors = List<Size>()
+  for row, depth in depths {
+    while ancestors.last() is some(last) and depths[last] >= depth { ancestors.pop() }
+    above = ancestors.last()
+    if depth < 0 {
+      linked.detach(row, :negative_depth(row))
+    } else if depth == 0 {
+      linked.links[row] = :root
+    } else if above is some(parent) and depths[parent] == depth - 1 {
+      linked.links[row] = :child_of(parent)
+    } else {
+      linked.detach(row, :skipped_depth(row, above))
+    }
+
+    ancestors.push(row)
+  }
+
+  linked
+}
+
+pub fn by_depth_with_keys<K: Key + Copy>(depths: [Int], key_at: fn(Size) -> K) -> Linked {
+  var linked = by_depth(depths)
+  linked.add_duplicates(index_keys(depths.size, key_at).duplicates)
   linked
 }

@@ -60,3 +60,42 @@ pub fn salvage_parent_rows<Row, K: Key + Copy>(
   linked = linking.by_parent_key(rows.size, at => key_of(rows[at]), at => parent_of(rows[at]))
   salvage.of_rows(rows, linked)
 }
+
+// Reads rows in outline order, where a root has depth 0 and each row comes after its parent, one
+// level deeper. It fails with every duplicate key and every skipped or negative depth, if there are
+// any.
+pub fn from_depth_rows<Row, K: Key + Copy>(
+  rows: [Row],
+  key_of: fn(Row) -> K,
+  depth_of: fn(Row) -> Int,
+) -> Outline<Row> fails Faulty {
+  from rows
+
+  salvage.whole(salvage_depth_rows(rows, key_of, depth_of))
+}
+
+// Like from_depth_rows, but returns the faults beside the rows that are sound.
+pub fn salvage_depth_rows<Row, K: Key + Copy>(
+  rows: [Row],
+  key_of: fn(Row) -> K,
+  depth_of: fn(Row) -> Int,
+) -> Salvage<Row> {
+  from rows
+
+  salvage.of_rows(rows, linking.by_depth_with_keys(rows.map(depth_of), at => key_of(rows[at])))
+}
+
+// Like from_depth_rows, for rows that have no key or may repeat, as a screw does in a parts list.
+pub fn from_unkeyed_depth_rows<Row>(rows: [Row], depth_of: fn(Row) -> Int) -> Outline<Row>
+    fails Faulty {
+  from rows
+
+  salvage.whole(salvage_unkeyed_depth_rows(rows, depth_of))
+}
+
+// Like from_unkeyed_depth_rows, but returns the faults beside the rows that are sound.
+pub fn salvage_unkeyed_depth_rows<Row>(rows: [Row], depth_of: fn(Row) -> Int) -> Salvage<Row> {
+  from rows
+
+  salvage.of_rows(rows, linking.by_depth(rows.map(depth_of)))
+}
