@@ -3,7 +3,7 @@
 pub type Fault =
   // No row is this one's parent.
   | orphan(Size)
-  // These rows have the same key. They're in order, and the first is the one that the key refers
+  // These rows have the same key or path. They're in order, and the first is the one that it refers
   // to.
   | duplicate(List<Size>)
   // Each of these rows has the next as its parent, and the last has the first, which is the
@@ -13,11 +13,12 @@ pub type Fault =
   // second number. If there's no such row, it's deeper than 0.
   | skipped_depth(Size, Size?)
   | negative_depth(Size)
+  | empty_path(Size)
 
 // Returns the rows that the fault involves.
 pub fn Fault.rows(self) -> List<Size> {
   match self {
-    :orphan(row) | :skipped_depth(row, none) | :negative_depth(row) => [row]
+    :orphan(row) | :skipped_depth(row, none) | :negative_depth(row) | :empty_path(row) => [row]
     :skipped_depth(row, some(above)) => [row, above]
     :duplicate(rows) | :parent_loop(rows) => rows
   }
@@ -30,7 +31,7 @@ pub fn in_order(take faults: List<Fault>) -> List<Fault> {
 
 fn Fault.first_row(self) -> Size {
   match self {
-    :orphan(row) | :skipped_depth(row, _) | :negative_depth(row) => row
+    :orphan(row) | :skipped_depth(row, _) | :negative_depth(row) | :empty_path(row) => row
     :duplicate(rows) | :parent_loop(rows) => rows[0]
   }
 }
@@ -45,6 +46,7 @@ Fault is Shown {
       :skipped_depth(row, some(above)) => "row {row} skips a depth below row {above}"
       :skipped_depth(row, none) => "row {row} skips a depth, with no root above it"
       :negative_depth(row) => "row {row} has a negative depth"
+      :empty_path(row) => "row {row} has an empty path"
     }
   }
 }

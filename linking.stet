@@ -92,3 +92,17 @@ pub fn by_depth_with_keys<K: Key + Copy>(depths: [Int], key_at: fn(Size) -> K) -
   linked.add_duplicates(index_keys(depths.size, key_at).duplicates)
   linked
 }
+
+// A whole path is its row's key, and the same path without its last step is its parent's.
+pub fn by_path<K: Key + Copy>(paths: [List<K>]) -> Linked {
+  var linked = by_parent_key(paths.size, at => paths[at][..], at => parent_path(paths[at]))
+  for row, path in paths {
+    if path.is_empty() { linked.detach(row, :empty_path(row)) }
+  }
+
+  linked
+}
+
+fn parent_path<K>(path: [K]) -> [K]? {
+  if path.size > 1 { path[..path.size - 1] } else { none }
+}

@@ -92,6 +92,28 @@ pub fn Outline.to_parent_rows<Item, K: Key + Copy, Row, E>(
   )
 }
 
+// Makes a row from each item and its path, which is the keys from its root down to itself. Siblings
+// that shared a key couldn't be read back, so it first fails with any such duplicates, named by
+// their positions in `entries`.
+pub fn Outline.to_path_rows<Item, K: Key + Copy, Row, E>(
+  self,
+  key_of: fn(Item) -> K,
+  make_row: fn(Item, take List<K>) -> Row fails E,
+) -> List<Row> fails E | Faulty {
+  keys = @entries.map(entry => key_of(entry.item))
+  parents = @parents()
+  linking.refuse_duplicates(keys.size, at => (parents[at], keys[at]))
+
+  var rows = List<Row>(), path = List<K>()
+  for at, entry in @entries {
+    path.truncate(entry.depth)
+    path.push(keys[at])
+    rows.push(make_row(entry.item, path))
+  }
+
+  rows
+}
+
 // Returns the position of each entry's parent.
 fn Outline.parents(self) -> List<Size?> {
   var parents = List<Size?>(), ancestors = List<Size>()

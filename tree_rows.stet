@@ -99,3 +99,23 @@ pub fn salvage_unkeyed_depth_rows<Row>(rows: [Row], depth_of: fn(Row) -> Int) ->
 
   salvage.of_rows(rows, linking.by_depth(rows.map(depth_of)))
 }
+
+// Reads rows that each have a path, which is the keys from a root down to the row itself. A parent
+// may come before or after its children, and only siblings need different keys. It fails with every
+// orphan, duplicate path and empty path, if there are any.
+pub fn from_path_rows<Row, K: Key + Copy>(rows: [Row], path_of: fn(Row) -> List<K>) -> Outline<Row>
+    fails Faulty {
+  from rows
+
+  salvage.whole(salvage_path_rows(rows, path_of))
+}
+
+// Like from_path_rows, but returns the faults beside the rows that are sound.
+pub fn salvage_path_rows<Row, K: Key + Copy>(
+  rows: [Row],
+  path_of: fn(Row) -> List<K>,
+) -> Salvage<Row> {
+  from rows
+
+  salvage.of_rows(rows, linking.by_path(rows.map(path_of)))
+}
