@@ -1,0 +1,185 @@
+// Compares the package with a slow, plain model of the rules, on rows that are mostly faulty. The
+// model calls none of the package's code.
+import tree_rows { Fault, Faulty, Outline, Salvage }
+
+// What a reading of some rows comes to. `sound` has each sound row's position and depth, in order.
+data Reading { sound: List<(Int, Int)>, faults: Set<Fault>, left_out: List<Int> }
+
+// The rows under test are the numbers from 0, so each item of an outline is its own position.
+fn positions(size: Size) -> List<Int> { List.filled_by(size, at => at) }
+
+fn listed(outline: Outline<Int>) -> List<(Int, Int)> {
+  outline.entries.map(entry => (Int(entry.item), Int(entry.depth)))
+}
+
+fn expect_salvage(found: Salvage<Int>, model: Reading) {
+  expect listed(found.sound) == model.sound
+  expect found.left_out.map(row => Int(row)) == model.left_out
+  expect Set.of(found.faults) == model.faults and found.faults.size == model.faults.size
+  expect found.faults.is_sorted_by(fault => fault.rows()[0])
+  expect found.faults.is_empty() == found.left_out.is_empty()
+}
+
+// `read_all` has to fail just when the salvage has faults, and otherwise give the same outline.
+fn expect_strict(found: Salvage<Int>, read_all: fn() -> List<(Int, Int)> fails Faulty) {
+  if found.faults.is_empty() {
+    expect read_all() == listed(found.sound)
+  } else {
+    expect read_all() fails Faulty { faults: found.faults }
+  }
+}
+
+fn model_reading(parents: [Int?], faults: [Fault]) -> Reading {
+  var is_faulty = List.filled(parents.size, false)
+  for fault in faults {
+    match fault {
+      :duplicate(rows) => for row in rows[1..] { is_faulty[row] = true }
+      :parent_loop(rows) => for row in rows { is_faulty[row] = true }
+      :orphan(row) | :skipped_depth(row, _) | :negative_depth(row) | :empty_path(row) =>
+        is_faulty[row] = true
+    }
+  }
+
+  sound = descendants(none, 0, parents, is_faulty)
+  left_out = positions(parents.size).filter(row => not sound.any(place => place.0 == row))
+  Reading { sound, faults: Set.of(faults), left_out }
+}
+
+fn descendants(parent: Int?, depth: Int, parents: [Int?], is_faulty: [Bool]) -> List<(Int, Int)> {
+  var found = List<(Int, Int)>()
+  for row in 0..parents.size {
+    if parents[row] == parent and not is_faulty[row] {
+      found.push((row, depth))
+      found.append(descendants(row, depth + 1, parents, is_faulty))
+    }
+  }
+
+  found
+}
+
+fn model_duplicates<K: Equal>(keys: [K]) -> List<Fault> {
+  var faults = List<Fault>()
+  for row, key in keys {
+    same = positions(keys.size).filter(other => keys[other] == key)
+    if same.size > 1 and same[0] == row { faults.push(:duplicate(same.map(at => Size(at)))) }
+  }
+
+  faults
+}
+
+fn check_parents(keys: [Int], parent_keys: [Int?]) {
+  parents = parent_keys.map(parent => keys.find(try parent))
+  var faults = model_duplicates(keys)
+  for row in 0..keys.size {
+    if parent_keys[row] is not none and parents[row] is none { faults.push(:orphan(row)) }
+
+    var climbed: List<Size> = [row], at = row
+    while parents[at] is some(parent) and not climbed.has(parent) {
+      climbed.push(parent)
+      at = parent
+    }
+
+    if parents[at] == row and climbed.min() == row { faults.push(:parent_loop(climbed)) }
+  }
+
+  rows = positions(keys.size)
+  found = tree_rows.salvage_parent_rows(rows, at => keys[at], at => parent_keys[at])
+  expect_salvage(found, model_reading(parents, faults))
+  expect_strict(
+    found,
+    () => listed(tree_rows.from_parent_rows(rows, at => keys[at], at => parent_keys[at])),
+  )
+}
+
+fn check_depths(keys: [Int], depths: [Int]) {
+  var parents = List<Int?>(), faults = List<Fault>()
+  for row, depth in depths {
+    above = depths[..row].find_last_where(earlier => earlier < depth)
+    parents.push(if depth > 0 { above } else { none })
+    if depth < 0 { faults.push(:negative_depth(row)) }
+    if depth > 0 and above.map(at => depths[at]) != depth - 1 {
+      faults.push(:skipped_depth(row, above.map(at => Size(at))))
+    }
+  }
+
+  rows = positions(keys.size)
+  unkeyed = tree_rows.salvage_unkeyed_depth_rows(rows, at => depths[at])
+  expect_salvage(unkeyed, model_reading(parents, faults))
+  expect_strict(unkeyed, () => listed(tree_rows.from_unkeyed_depth_rows(rows, at => depths[at])))
+
+  keyed = tree_rows.salvage_depth_rows(rows, at => keys[at], at => depths[at])
+  expect_salvage(keyed, model_reading(parents, faults + model_duplicates(keys)))
+  expect_strict(
+    keyed,
+    () => listed(tree_rows.from_depth_rows(rows, at => keys[at], at => depths[at])),
+  )
+}
+
+fn check_paths(paths: [List<Int>]) {
+  var parents = List<Int?>(), faults = model_duplicates(paths)
+  for row, path in paths {
+    parent = paths.find_where(
+      other => other.size > 0 and other.size + 1 == path.size and path.starts_with(other)
+    )
+    parents.push(parent)
+    if path.is_empty() { faults.push(:empty_path(row)) }
+    if path.size > 1 and parent is none { faults.push(:orphan(row)) }
+  }
+
+  rows = positions(paths.size)
+  found = tree_rows.salvage_path_rows(rows, at => paths[at])
+  expect_salvage(found, model_reading(parents, faults))
+  expect_strict(found, () => listed(tree_rows.from_path_rows(rows, at => paths[at])))
+}
+
+// Calls `visit` with every list of `size` numbers that are below `limit`.
+fn each_list(size: Size, limit: Int, visit: fn([Int])) {
+  for code in 0..limit.pow(size) {
+    visit(List.filled_by(size, at => code / limit.pow(at) % limit))
+  }
+}
+
+test "parent keys: every way to link five rows, with a missing key among the choices" {
+  each_list(
+    5,
+    7,
+    picks => check_parents(positions(5), picks.map(pick => if pick < 6 { pick } else { none })),
+  )
+}
+
+test "parent keys: every way to link four rows whose keys may repeat" {
+  each_list(4, 3, keys => {
+    each_list(4, 4, picks => check_parents(keys, picks.map(pick => if pick < 3 {
+      pick
+    } else {
+      none
+    })))
+  })
+}
+
+test "parent keys: generated rows, of which a few repeat a key" (picks: List<(u8, u8?)>) {
+  keys = List.filled_by(picks.size, at => if picks[at].0 % 8 == 7 {
+    Int(picks[at].0) % picks.size
+  } else {
+    at
+  })
+
+  check_parents(keys, picks.map(pick => pick.1.map(parent => Int(parent) % (picks.size + 1))))
+}
+
+test "depths: every five rows from -1 to 3, with one repeated key" {
+  each_list(5, 5, picks => check_depths([0, 1, 2, 1, 3], picks.map(pick => pick - 1)))
+}
+
+test "depths: generated rows" (picks: List<(u8, u8)>) {
+  check_depths(picks.map(pick => Int(pick.0)), picks.map(pick => Int(pick.1 % 6) - 1))
+}
+
+test "paths: every four rows from a few paths" {
+  choices: List<List<Int>> = [[], [1], [2], [1, 1], [1, 2], [2, 1], [1, 2, 1], [1, 2, 1, 2]]
+  each_list(4, choices.size, picks => check_paths(picks.map(pick => choices[pick])))
+}
+
+test "paths: generated rows" (picks: List<List<Bool>>) {
+  check_paths(picks.map(steps => steps.first_items(3).map(step => Int(step))))
+}
