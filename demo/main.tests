@@ -1,0 +1,23 @@
+import system { FakeLog, FakeStdout }
+
+test "the demo shows the sound thread, what it left out, and the parts list" {
+  var stdout = FakeStdout.new()
+  code = with Console = edit stdout, Log = FakeLog.new() { main() }
+  expect code == 0
+  expect stdout.out.utf8_lossy() == """
+    My mudguard rubs.
+      Try a narrower tire.
+        That worked!
+      Or bend the stays.
+    Fault: the parent of row 3 is missing
+    Not shown: post 5
+    Not shown: post 6
+
+    path,count
+    bicycle,1
+    bicycle/frame,1
+    bicycle/wheel,2
+    bicycle/wheel/spoke,32
+
+    """
+}
