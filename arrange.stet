@@ -10,10 +10,28 @@ pub data Place { row: Size, depth: Size }
 type Families { first_root: Size?, first_child: List<Size?>, next_sibling: List<Size?> }
 
 fn families_of(links: [Link]) -> Families {
+  proved require parents_exist(links)
+  claim result.first_child.size == links.size and result.next_sibling.size == links.size
+  claim is_first(result.first_root, links, :root, 0)
+  claim every row in 0..links.size { is_first(result.first_child[row], links, :child_of(row), 0) }
+  claim every row, link in links {
+    link is :detached or is_first(result.next_sibling[row], links, link, row + 1)
+  }
+
   var first_root: Size? = none
   var first_child = List<Size?>.filled(links.size, none)
   var next_sibling = List<Size?>.filled(links.size, none)
   for row, link in reverse links {
+    invariant first_child.size == links.size and next_sibling.size == links.size
+    invariant is_first(first_root, links, :root, row)
+    invariant every parent in 0..links.size {
+      is_first(first_child[parent], links, :child_of(parent), row)
+    }
+
+    invariant every later in row..links.size {
+      links[later] is :detached or is_first(next_sibling[later], links, links[later], later + 1)
+    }
+
     match link {
       :root => next_sibling[row] = replace(edit first_root, row)
       :child_of(parent) => next_sibling[row] = replace(edit first_child[parent], row)
@@ -26,15 +44,64 @@ fn families_of(links: [Link]) -> Families {
 
 // Returns the roots and their descendants, depth first.
 pub fn reading_order(links: [Link]) -> List<Place> {
+  proved require parents_exist(links)
+  claim terminates
+  claim never panics
+  claim every place in result { place.row < links.size }
+  claim has_no_repeats(result)
+  claim is_under_parents(result, links)
+  claim has_siblings_in_order(result, links)
+  claim is_complete(result, links)
+
   families = families_of(links)
   var places = List<Place>(), ancestors = List<Size>(), next = families.first_root
+  spec var visits = List.filled(links.size, Visit.waiting)
+  spec var position = List.filled(links.size, 0)
   loop {
+    invariant visits.size == links.size and position.size == links.size
+    invariant every at, place in places {
+      place.row < links.size and visits[place.row] != :waiting and position[place.row] == at
+    }
+
+    invariant every row in 0..links.size {
+      visits[row] == :waiting
+        or (0 <= position[row] < places.size and places[position[row]].row == row)
+    }
+
+    invariant every depth, row in ancestors {
+      row < links.size
+        and visits[row] == :open
+        and places[position[row]].depth == depth
+        and links[row] == link_at(ancestors, depth)
+    }
+
+    invariant every row in 0..links.size {
+      if visits[row] == :open {
+        places[position[row]].depth < ancestors.size
+          and ancestors[places[position[row]].depth] == row
+      }
+    }
+
+    invariant every depth, row in ancestors {
+      every at in position[row] + 1..places.size { places[at].depth > depth }
+    }
+
+    invariant follows_parents(visits, links)
+    invariant follows_siblings(visits, links)
+    invariant is_next(next, visits, links, link_at(ancestors, ancestors.size))
+    invariant is_under_parents(places, links)
+    invariant has_siblings_in_order(places, links)
+    decreases 2 * visits.count(visit => visit == :waiting) + ancestors.size
+
     if next is some(row) {
+      spec visits[row] = :open
+      spec position[row] = places.size
       places.push(Place { row, depth: ancestors.size })
       ancestors.push(row)
       next = families.first_child[row]
     } else {
       finished = ancestors.pop() else return places
+      spec visits[finished] = :closed
       next = families.next_sibling[finished]
     }
   }
@@ -73,4 +140,105 @@ pub fn loops(links: [Link], starts: [Size]) -> List<List<Size>> {
 fn earliest_first(take rows: List<Size>) -> List<Size> {
   if rows.find_min_by(row => row) is some(at) { rows.rotate_left(at) }
   rows
+}
+
+// The claims above are written in these terms.
+
+pub spec fn parents_exist(links: [Link]) -> Bool {
+  every link in links {
+    if link is :child_of(parent) { parent < links.size }
+  }
+}
+
+// Whether `found` is the first row from `start` on that has this link, or none if there isn't one.
+spec fn is_first(found: Size?, links: [Link], link: Link, start: Int) -> Bool {
+  (if found is some(row) { start <= row < links.size and links[row] == link })
+    and every row, other in links {
+      if start <= row and other == link { found is some(first) and first <= row }
+    }
+}
+
+pub spec fn is_placed(places: [Place], row: Int) -> Bool {
+  any place in places { place.row == row }
+}
+
+pub spec fn has_no_repeats(places: [Place]) -> Bool {
+  every at in 0..places.size {
+    every earlier in 0..at { places[earlier].row != places[at].row }
+  }
+}
+
+// In an outline, an item's parent is the nearest earlier one that's shallower.
+pub spec fn is_parent_place(places: [Place], above: Int, at: Int) -> Bool {
+  0 <= above < at < places.size
+    and places[above].depth + 1 == places[at].depth
+    and every between in above + 1..at { places[between].depth > places[above].depth }
+}
+
+pub spec fn is_under_parents(places: [Place], links: [Link]) -> Bool {
+  every at, place in places {
+    place.row < links.size and match links[place.row] {
+      :root => place.depth == 0
+      :child_of(parent) => any above in 0..at {
+        places[above].row == parent and is_parent_place(places, above, at)
+      }
+      :detached => false
+    }
+  }
+}
+
+pub spec fn has_siblings_in_order(places: [Place], links: [Link]) -> Bool {
+  every at in 0..places.size {
+    every earlier in 0..at {
+      if links.get(places[earlier].row) == links.get(places[at].row) {
+        places[earlier].row < places[at].row
+      }
+    }
+  }
+}
+
+// Every root has a place, and so does every child of a row that has one.
+pub spec fn is_complete(places: [Place], links: [Link]) -> Bool {
+  every row, link in links {
+    if link is :root or (link is :child_of(parent) and is_placed(places, parent)) {
+      is_placed(places, row)
+    }
+  }
+}
+
+// A row is open while its descendants are being placed.
+type Visit = waiting | open | closed
+
+// The link of the rows that belong at this depth, below these ancestors.
+spec fn link_at(ancestors: [Size], depth: Int) -> Link {
+  if 0 < depth <= ancestors.size { :child_of(ancestors[depth - 1]) } else { :root }
+}
+
+// A row is visited while its parent is open.
+spec fn follows_parents(visits: [Visit], links: [Link]) -> Bool {
+  visits.size == links.size and every row, link in links {
+    if link is :child_of(parent) and parent < links.size and visits[parent] != :open {
+      visits[row] == visits[parent]
+    }
+  }
+}
+
+// A row waits until its earlier siblings are closed.
+spec fn follows_siblings(visits: [Visit], links: [Link]) -> Bool {
+  visits.size == links.size and every row in 0..links.size {
+    every earlier in 0..row {
+      if links[earlier] == links[row] and visits[row] != :waiting { visits[earlier] == :closed }
+    }
+  }
+}
+
+// Whether `next` is the first row with this link that isn't closed, and is still waiting.
+spec fn is_next(next: Size?, visits: [Visit], links: [Link], link: Link) -> Bool {
+  visits.size == links.size
+    and (if next is some(row) {
+      row < links.size and links[row] == link and visits[row] == :waiting
+    })
+    and every row, other in links {
+      if other == link and visits[row] != :closed { next is some(first) and first <= row }
+    }
 }

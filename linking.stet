@@ -1,10 +1,11 @@
 // Works out each row's parent, and the faults that keep rows from having one.
 
-import ./arrange { Link }
+import ./arrange { Link, parents_exist }
 import ./faults { Fault, Faulty }
 
 // There's one link for each row, and a fault for each row that's detached.
-pub data Linked { links: List<Link>, faults: List<Fault> }
+pub type Linked { pub readonly links: List<Link>, pub readonly faults: List<Fault> }
+  claim parents_exist(@links)
 
 fn Linked.all_roots(row_count: Size) -> Linked {
   Linked { links: List.filled(row_count, Link.root), faults: [] }
@@ -19,6 +20,8 @@ fn Linked.detach(edit self, row: Size, take fault: Fault) {
 type KeyIndex<K: Key> { first_rows: Map<K, Size>, duplicates: Map<Size, List<Size>> }
 
 fn index_keys<K: Key + Copy>(row_count: Size, key_at: fn(Size) -> K) -> KeyIndex<K> {
+  claim every _, first in result.first_rows { first < row_count }
+
   var first_rows = Map<K, Size>(), duplicates = Map<Size, List<Size>>()
   first_rows.reserve(row_count)
   for row in 0..row_count {
