@@ -1,7 +1,8 @@
 // Works out each row's parent, and the faults that keep rows from having one.
 
 import ./arrange { Link, parents_exist }
-import ./faults { Fault, Faulty }
+import ./faults { Fault }
+import ./key_index
 
 // There's one link for each row, and a fault for each row that's detached.
 pub type Linked { pub readonly links: List<Link>, pub readonly faults: List<Fault> }
@@ -16,29 +17,6 @@ fn Linked.detach(edit self, row: Size, take fault: Fault) {
   @faults.push(fault)
 }
 
-// The first row with each key, and the rows of each key that has several, by their first.
-type KeyIndex<K: Key> { first_rows: Map<K, Size>, duplicates: Map<Size, List<Size>> }
-
-fn index_keys<K: Key + Copy>(row_count: Size, key_at: fn(Size) -> K) -> KeyIndex<K> {
-  claim every _, first in result.first_rows { first < row_count }
-
-  var first_rows = Map<K, Size>(), duplicates = Map<Size, List<Size>>()
-  first_rows.reserve(row_count)
-  for row in 0..row_count {
-    first = first_rows.get_or_insert(key_at(row), row)
-    if first != row { duplicates.get_or_insert_by(first, () => [first]).push(row) }
-  }
-
-  KeyIndex { first_rows, duplicates }
-}
-
-pub fn refuse_duplicates<K: Key + Copy>(row_count: Size, key_at: fn(Size) -> K) fails Faulty {
-  duplicates = index_keys(row_count, key_at).duplicates
-  if not duplicates.is_empty() {
-    fail Faulty { faults: faults.in_order(duplicates.map((_, rows) => Fault.duplicate(rows))) }
-  }
-}
-
 // Reports each group of duplicates, and detaches all of its rows but the first.
 fn Linked.add_duplicates(edit self, duplicates: Map<Size, List<Size>>) {
   for _, rows in duplicates {
@@ -47,15 +25,13 @@ fn Linked.add_duplicates(edit self, duplicates: Map<Size, List<Size>>) {
   }
 }
 
-pub fn by_parent_key<K: Key + Copy>(
-  row_count: Size,
-  key_at: fn(Size) -> K,
-  parent_at: fn(Size) -> K?,
-) -> Linked {
-  index = index_keys(row_count, key_at)
-  var linked = Linked.all_roots(row_count)
-  for row in 0..row_count {
-    parent_key = parent_at(row) else continue
+pub fn by_parent_key<K: Key + Copy>(keys: [K], parent_keys: [K?]) -> Linked {
+  require parent_keys.size == keys.size
+
+  index = key_index.of(keys)
+  var linked = Linked.all_roots(keys.size)
+  for row in 0..keys.size {
+    parent_key = parent_keys[row] else continue
     if index.first_rows.get(parent_key) is some(parent) {
       linked.links[row] = :child_of(parent)
     } else {
@@ -90,15 +66,17 @@ pub fn by_depth(depths: [Int]) -> Linked {
   linked
 }
 
-pub fn by_depth_with_keys<K: Key + Copy>(depths: [Int], key_at: fn(Size) -> K) -> Linked {
+pub fn by_depth_with_keys<K: Key + Copy>(depths: [Int], keys: [K]) -> Linked {
+  require keys.size == depths.size
+
   var linked = by_depth(depths)
-  linked.add_duplicates(index_keys(depths.size, key_at).duplicates)
+  linked.add_duplicates(key_index.of(keys).duplicates)
   linked
 }
 
 // A whole path is its row's key, and the same path without its last step is its parent's.
 pub fn by_path<K: Key + Copy>(paths: [List<K>]) -> Linked {
-  var linked = by_parent_key(paths.size, at => paths[at][..], at => parent_path(paths[at]))
+  var linked = by_parent_key(paths.map(path => path[..]), paths.map(path => parent_path(path)))
   for row, path in paths {
     if path.is_empty() { linked.detach(row, :empty_path(row)) }
   }

@@ -3,7 +3,7 @@
 
 import ./arrange { Place }
 import ./faults { Faulty }
-import ./linking
+import ./key_index
 
 // An item is a node of a tree, or a row. A root has depth 0.
 pub data Entry<Item> { item: read Item, depth: Size }
@@ -84,7 +84,7 @@ pub fn Outline.to_parent_rows<Item, K: Key + Copy, Row, E>(
   make_row: fn(Item, take K?) -> Row fails E,
 ) -> List<Row> fails E | Faulty {
   keys = @entries.map(entry => key_of(entry.item))
-  linking.refuse_duplicates(keys.size, at => keys[at])
+  key_index.refuse_duplicates(keys)
   parents = @parents()
   List.filled_by(
     keys.size,
@@ -102,7 +102,7 @@ pub fn Outline.to_path_rows<Item, K: Key + Copy, Row, E>(
 ) -> List<Row> fails E | Faulty {
   keys = @entries.map(entry => key_of(entry.item))
   parents = @parents()
-  linking.refuse_duplicates(keys.size, at => (parents[at], keys[at]))
+  key_index.refuse_duplicates(List.filled_by(keys.size, at => (parents[at], keys[at])))
 
   var rows = List<Row>(), path = List<K>()
   for at, entry in @entries {

@@ -57,8 +57,7 @@ pub fn salvage_parent_rows<Row, K: Key + Copy>(
 ) -> Salvage<Row> {
   from rows
 
-  linked = linking.by_parent_key(rows.size, at => key_of(rows[at]), at => parent_of(rows[at]))
-  salvage.of_rows(rows, linked)
+  salvage.of_rows(rows, linking.by_parent_key(rows.map(key_of), rows.map(parent_of)))
 }
 
 // Reads rows in outline order, where a root has depth 0 and each row comes after its parent, one
@@ -82,7 +81,7 @@ pub fn salvage_depth_rows<Row, K: Key + Copy>(
 ) -> Salvage<Row> {
   from rows
 
-  salvage.of_rows(rows, linking.by_depth_with_keys(rows.map(depth_of), at => key_of(rows[at])))
+  salvage.of_rows(rows, linking.by_depth_with_keys(rows.map(depth_of), rows.map(key_of)))
 }
 
 // Like from_depth_rows, for rows that have no key or may repeat, as a screw does in a parts list.

@@ -1,0 +1,60 @@
+// Finds rows by their keys, and the keys that several rows share.
+
+import ./faults { Fault, Faulty }
+
+// The first row with each key, and the rows of each key that has several, by their first.
+pub data KeyIndex<K: Key> { first_rows: Map<K, Size>, duplicates: Map<Size, List<Size>> }
+
+pub fn of<K: Key + Copy>(keys: [K]) -> KeyIndex<K> {
+  claim every key, first in result.first_rows { is_first_row(keys, first) and keys[first] == key }
+  claim every key in keys { result.first_rows.has(key) }
+  claim every _, rows in result.duplicates { share_a_key(keys, rows) }
+  claim every row, key in keys {
+    is_first_row(keys, row)
+      or (result.duplicates.get(result.first_rows[key]) is some(rows) and rows.has(row))
+  }
+
+  var first_rows = Map<K, Size>(), duplicates = Map<Size, List<Size>>()
+  first_rows.reserve(keys.size)
+  for row, key in keys {
+    invariant every known, first in first_rows {
+      first < row and is_first_row(keys, first) and keys[first] == known
+    }
+
+    invariant every earlier in 0..row { first_rows.has(keys[earlier]) }
+    invariant every first, rows in duplicates {
+      share_a_key(keys, rows) and rows[0] == first and rows.all(each => each < row)
+    }
+
+    invariant every earlier in 0..row {
+      is_first_row(keys, earlier)
+        or (duplicates.get(first_rows[keys[earlier]]) is some(rows) and rows.has(earlier))
+    }
+
+    first = first_rows.get_or_insert(key, row)
+    if first != row { duplicates.get_or_insert_by(first, () => [first]).push(row) }
+  }
+
+  KeyIndex { first_rows, duplicates }
+}
+
+pub fn refuse_duplicates<K: Key + Copy>(keys: [K]) fails Faulty {
+  claim succeeds == every row in 0..keys.size { is_first_row(keys, row) }
+
+  duplicates = of(keys).duplicates
+  if not duplicates.is_empty() {
+    fail Faulty { faults: faults.in_order(duplicates.map((_, rows) => Fault.duplicate(rows))) }
+  }
+}
+
+// Whether no earlier row has this row's key.
+pub spec fn is_first_row<K: Equal + Exact>(keys: [K], row: Int) -> Bool {
+  0 <= row < keys.size and every earlier in 0..row { keys[earlier] != keys[row] }
+}
+
+// Whether these are two or more rows with one key, in order from the first row that has it.
+pub spec fn share_a_key<K: Equal + Exact>(keys: [K], rows: [Size]) -> Bool {
+  rows.size >= 2 and is_first_row(keys, rows[0]) and every at in 1..rows.size {
+    rows[0] <= rows[at - 1] < rows[at] < keys.size and keys[rows[at]] == keys[rows[0]]
+  }
+}
