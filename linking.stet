@@ -2,11 +2,14 @@
 
 import ./arrange { Link, parents_exist }
 import ./faults { Fault }
-import ./key_index
+import ./key_index { is_first_row, share_a_key }
 
 // There's one link for each row, and a fault for each row that's detached.
 pub type Linked { pub readonly links: List<Link>, pub readonly faults: List<Fault> }
   claim parents_exist(@links)
+  claim if @faults.is_empty() {
+    every link in @links { link is not :detached }
+  }
 
 fn Linked.all_roots(row_count: Size) -> Linked {
   Linked { links: List.filled(row_count, Link.root), faults: [] }
@@ -18,19 +21,78 @@ fn Linked.detach(edit self, row: Size, take fault: Fault) {
 }
 
 // Reports each group of duplicates, and detaches all of its rows but the first.
-fn Linked.add_duplicates(edit self, duplicates: Map<Size, List<Size>>) {
-  for _, rows in duplicates {
-    for row in rows[1..] { @links[row] = :detached }
+fn Linked.add_duplicates(edit self, duplicates: [List<Size>]) {
+  proved require every rows in duplicates {
+    rows.size >= 2 and every row in rows { row < @links.size }
+  }
+
+  claim @links.size == old @links.size
+  claim @faults == old @faults + duplicates.map(rows => Fault.duplicate(rows))
+  claim every row, link in @links {
+    link == if is_later_row(duplicates, row) { :detached } else { (old @links)[row] }
+  }
+
+  for done, rows in duplicates {
+    invariant @links.size == old @links.size
+    invariant @faults == old @faults + duplicates[..done].map(each => Fault.duplicate(each))
+    invariant every row, link in @links {
+      link == if is_later_row(duplicates[..done], row) { :detached } else { (old @links)[row] }
+    }
+
     @faults.push(:duplicate(rows))
+    spec before = @links
+    for at in 1..rows.size {
+      invariant @links.size == before.size
+      invariant every row, link in @links {
+        link
+          == if (any earlier in 1..at { rows[earlier] == row }) { :detached } else { before[row] }
+      }
+
+      @links[rows[at]] = :detached
+    }
   }
 }
 
 pub fn by_parent_key<K: Key + Copy>(keys: [K], parent_keys: [K?]) -> Linked {
   require parent_keys.size == keys.size
+  claim result.links.size == keys.size
+  claim every row, link in result.links {
+    if is_first_row(keys, row) {
+      fits_parent_key(link, keys, parent_keys[row])
+    } else {
+      link is :detached
+    }
+  }
+
+  claim every row, parent_key in parent_keys {
+    if is_missing(keys, parent_key) { result.faults.has(:orphan(row)) }
+  }
+
+  claim reports_duplicates(result.faults, keys)
+  claim every fault in result.faults {
+    match fault {
+      :orphan(row) => row < keys.size and is_missing(keys, parent_keys[row])
+      :duplicate(rows) => share_a_key(keys, rows)
+      else => false
+    }
+  }
 
   index = key_index.of(keys)
   var linked = Linked.all_roots(keys.size)
   for row in 0..keys.size {
+    invariant linked.links.size == keys.size
+    invariant every at, link in linked.links {
+      if at < row { fits_parent_key(link, keys, parent_keys[at]) } else { link is :root }
+    }
+
+    invariant every at in 0..row {
+      if is_missing(keys, parent_keys[at]) { linked.faults.has(:orphan(at)) }
+    }
+
+    invariant every fault in linked.faults {
+      fault is :orphan(at) and at < keys.size and is_missing(keys, parent_keys[at])
+    }
+
     parent_key = parent_keys[row] else continue
     if index.first_rows.get(parent_key) is some(parent) {
       linked.links[row] = :child_of(parent)
@@ -39,17 +101,56 @@ pub fn by_parent_key<K: Key + Copy>(keys: [K], parent_keys: [K?]) -> Linked {
     }
   }
 
-  linked.add_duplicates(index.duplicates)
+  linked.add_duplicates(index.duplicates.values())
   linked
 }
 
 // A row belongs under the nearest earlier row that's shallower, whether or not that one is sound.
 // So the rows below a faulty one are never given to some other parent.
 pub fn by_depth(depths: [Int]) -> Linked {
+  claim result.links.size == depths.size
+  claim every row, link in result.links { fits_depth(link, depths, row) }
+  claim every row, link in result.links {
+    if link is :detached {
+      any fault in result.faults { is_depth_fault(fault, depths, row) }
+    }
+  }
+
+  claim every fault in result.faults {
+    any row in 0..depths.size { is_depth_fault(fault, depths, row) }
+  }
+
   var linked = Linked.all_roots(depths.size), ancestors = List<Size>()
   for row, depth in depths {
-    while ancestors.last() is some(last) and depths[last] >= depth { ancestors.pop() }
+    invariant linked.links.size == depths.size
+    invariant every at in 0..row { fits_depth(linked.links[at], depths, at) }
+    invariant every at in 0..row {
+      if linked.links[at] is :detached {
+        any fault in linked.faults { is_depth_fault(fault, depths, at) }
+      }
+    }
+
+    invariant every fault in linked.faults {
+      any at in 0..depths.size { is_depth_fault(fault, depths, at) }
+    }
+
+    invariant if row == 0 { ancestors.is_empty() } else { ancestors.last() == row - 1 }
+    invariant every at, ancestor in ancestors {
+      ancestor < row and is_above(ancestors.get(at - 1), depths, ancestor)
+    }
+
+    while ancestors.last() is some(last) and depths[last] >= depth {
+      invariant every at, ancestor in ancestors {
+        ancestor < row and is_above(ancestors.get(at - 1), depths, ancestor)
+      }
+
+      invariant every between in (ancestors.last() else -1) + 1..row { depths[between] >= depth }
+
+      ancestors.pop()
+    }
+
     above = ancestors.last()
+    prove is_above(above, depths, row)
     if depth < 0 {
       linked.detach(row, :negative_depth(row))
     } else if depth == 0 {
@@ -68,16 +169,39 @@ pub fn by_depth(depths: [Int]) -> Linked {
 
 pub fn by_depth_with_keys<K: Key + Copy>(depths: [Int], keys: [K]) -> Linked {
   require keys.size == depths.size
+  claim result.links.size == depths.size
+  claim reports_duplicates(result.faults, keys)
+  claim every fault in by_depth(depths).faults { result.faults.has(fault) }
 
   var linked = by_depth(depths)
-  linked.add_duplicates(key_index.of(keys).duplicates)
+  linked.add_duplicates(key_index.of(keys).duplicates.values())
   linked
 }
 
 // A whole path is its row's key, and the same path without its last step is its parent's.
 pub fn by_path<K: Key + Copy>(paths: [List<K>]) -> Linked {
+  claim result.links.size == paths.size
+  claim reports_duplicates(result.faults, paths)
+  claim every row, path in paths {
+    if path.is_empty() { result.faults.has(:empty_path(row)) }
+  }
+
+  claim every row, path in paths {
+    if path.size > 1 and (every other in paths { other != path[..path.size - 1] }) {
+      result.faults.has(:orphan(row))
+    }
+  }
+
   var linked = by_parent_key(paths.map(path => path[..]), paths.map(path => parent_path(path)))
+  spec earlier_faults = linked.faults
+  prove reports_duplicates(earlier_faults, paths)
   for row, path in paths {
+    invariant linked.links.size == paths.size
+    invariant every fault in earlier_faults { linked.faults.has(fault) }
+    invariant every at in 0..row {
+      if paths[at].is_empty() { linked.faults.has(:empty_path(at)) }
+    }
+
     if path.is_empty() { linked.detach(row, :empty_path(row)) }
   }
 
@@ -86,4 +210,62 @@ pub fn by_path<K: Key + Copy>(paths: [List<K>]) -> Linked {
 
 fn parent_path<K>(path: [K]) -> [K]? {
   if path.size > 1 { path[..path.size - 1] } else { none }
+}
+
+// The claims above are written in these terms.
+
+// Whether the row is in one of the groups, and isn't its first.
+spec fn is_later_row(groups: [List<Size>], row: Int) -> Bool {
+  any rows in groups {
+    any at in 1..rows.size { rows[at] == row }
+  }
+}
+
+spec fn reports_duplicates<K: Equal + Exact>(faults: [Fault], keys: [K]) -> Bool {
+  every row in 0..keys.size {
+    is_first_row(keys, row) or any fault in faults { fault is :duplicate(rows) and rows.has(row) }
+  }
+}
+
+spec fn is_missing<K: Equal + Exact>(keys: [K], parent_key: K?) -> Bool {
+  parent_key is some(wanted) and every key in keys { key != wanted }
+}
+
+spec fn fits_parent_key<K: Equal + Exact>(link: Link, keys: [K], parent_key: K?) -> Bool {
+  match link {
+    :root => parent_key is none
+    :child_of(parent) => is_first_row(keys, parent) and parent_key == keys[parent]
+    :detached => is_missing(keys, parent_key)
+  }
+}
+
+// Whether `above` is the nearest earlier row that's shallower than this one, or none if there isn't
+// one.
+spec fn is_above(above: Size?, depths: [Int], row: Int) -> Bool {
+  0 <= row < depths.size
+    and (if above is some(found) { found < row and depths[found] < depths[row] })
+    and every between in 0..row {
+      depths[between] >= depths[row] or (above is some(found) and between <= found)
+    }
+}
+
+spec fn fits_depth(link: Link, depths: [Int], row: Int) -> Bool {
+  0 <= row < depths.size and match link {
+    :root => depths[row] == 0
+    :child_of(parent) =>
+      depths[row] > 0 and is_above(parent, depths, row) and depths[parent] == depths[row] - 1
+    :detached => true
+  }
+}
+
+// Whether the fault is about this row's depth, and is true.
+spec fn is_depth_fault(fault: Fault, depths: [Int], row: Int) -> Bool {
+  0 <= row < depths.size and match fault {
+    :negative_depth(at) => at == row and depths[row] < 0
+    :skipped_depth(at, above) => at == row
+      and depths[row] > 0
+      and is_above(above, depths, row)
+      and if above is some(found) { depths[row] - depths[found] > 1 }
+    else => false
+  }
 }
