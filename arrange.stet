@@ -109,10 +109,25 @@ pub fn reading_order(links: [Link]) -> List<Place> {
 
 // Returns the rows that have no place, in order.
 pub fn left_out(row_count: Size, places: [Place]) -> List<Size> {
-  var is_placed = List.filled(row_count, false), rows = List<Size>()
-  for place in places { is_placed[place.row] = true }
-  for row in 0..row_count {
-    if not is_placed[row] { rows.push(row) }
+  proved require has_no_repeats(places) and every place in places { place.row < row_count }
+  claim every row in result { row < row_count and not is_placed(places, row) }
+  claim every row in 0..row_count { is_placed(places, row) or result.has(row) }
+  claim result.size + places.size == row_count
+
+  var has_place = List.filled(row_count, false), rows = List<Size>()
+  for done, place in places {
+    invariant has_place.size == row_count and has_place.count(has => not has) == row_count - done
+    invariant every row, has in has_place { has == is_placed(places[..done], row) }
+
+    has_place[place.row] = true
+  }
+
+  for row, has in has_place {
+    invariant rows.size == has_place[..row].count(each => not each)
+    invariant every each in rows { each < row and not has_place[each] }
+    invariant every earlier in 0..row { has_place[earlier] or rows.has(earlier) }
+
+    if not has { rows.push(row) }
   }
 
   rows
@@ -121,11 +136,35 @@ pub fn left_out(row_count: Size, places: [Place]) -> List<Size> {
 // Returns each loop that the rows in `starts` lead to. A loop begins with its earliest row, and
 // each of its rows is followed by its parent.
 pub fn loops(links: [Link], starts: [Size]) -> List<List<Size>> {
+  proved require parents_exist(links) and every start in starts { start < links.size }
+  claim terminates
+  claim every rows in result { is_loop(links, rows) }
+  claim if not starts.is_empty() and never_reach_a_top(links, starts) { not result.is_empty() }
+
   // A climb stops at any row that has been reached before, so no row is climbed through twice.
   var is_reached = List.filled(links.size, false), found = List<List<Size>>()
-  for start in starts {
+  for done, start in starts {
+    invariant is_reached.size == links.size
+    invariant every rows in found { is_loop(links, rows) }
+    invariant if done == 0 {
+      every has in is_reached { not has }
+    } else {
+      not found.is_empty() or not never_reach_a_top(links, starts)
+    }
+
     var row = start, trail = List<Size>()
     while not is_reached[row] and links[row] is :child_of(parent) {
+      invariant is_reached.size == links.size and row < links.size
+      invariant climbs(links, trail, row)
+      invariant if done == 0 {
+        every at, has in is_reached {
+          if has { trail.has(at) }
+        }
+      }
+
+      invariant if never_reach_a_top(links, starts) { starts.has(row) }
+      decreases is_reached.count(has => not has)
+
       is_reached[row] = true
       trail.push(row)
       row = parent
@@ -203,6 +242,24 @@ pub spec fn is_complete(places: [Place], links: [Link]) -> Bool {
     if link is :root or (link is :child_of(parent) and is_placed(places, parent)) {
       is_placed(places, row)
     }
+  }
+}
+
+// Whether each of these rows has the next as its parent, and the last has `end`.
+spec fn climbs(links: [Link], rows: [Size], end: Size) -> Bool {
+  every at, row in rows {
+    row < links.size and links[row] == :child_of(rows.get(at + 1) else end)
+  }
+}
+
+pub spec fn is_loop(links: [Link], rows: [Size]) -> Bool {
+  rows.size > 0 and climbs(links, rows, rows[0])
+}
+
+// Whether each of these rows has another of them as its parent.
+pub spec fn never_reach_a_top(links: [Link], rows: [Size]) -> Bool {
+  every row in rows {
+    row < links.size and links[row] is :child_of(parent) and rows.has(parent)
   }
 }
 

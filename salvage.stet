@@ -17,6 +17,8 @@ pub data Salvage<Row> {
 
 pub fn of_rows<Row>(rows: [Row], take linked: Linked) -> Salvage<Row> {
   from rows
+  proved require linked.links.size == rows.size
+  claim result.is_accounted_for(rows.size)
 
   places = arrange.reading_order(linked.links)
   left_out = arrange.left_out(rows.size, places)
@@ -32,4 +34,11 @@ pub fn of_rows<Row>(rows: [Row], take linked: Linked) -> Salvage<Row> {
 pub fn whole<Row>(take salvage: Salvage<Row>) -> Outline<Row> fails Faulty {
   if not salvage.faults.is_empty() { fail Faulty { faults: salvage.faults } }
   salvage.sound
+}
+
+// Whether the sound rows and those left out add up to all the rows, and none is left out without a
+// fault.
+pub spec fn Salvage.is_accounted_for(self, row_count: Int) -> Bool {
+  @sound.entries.size + @left_out.size == row_count
+    and (@left_out.is_empty() or not @faults.is_empty())
 }

@@ -45,6 +45,7 @@ pub fn from_parent_rows<Row, K: Key + Copy>(
   parent_of: fn(Row) -> K?,
 ) -> Outline<Row> fails Faulty {
   from rows
+  claim if succeeds { result.entries.size == rows.size }
 
   salvage.whole(salvage_parent_rows(rows, key_of, parent_of))
 }
@@ -56,6 +57,7 @@ pub fn salvage_parent_rows<Row, K: Key + Copy>(
   parent_of: fn(Row) -> K?,
 ) -> Salvage<Row> {
   from rows
+  claim result.is_accounted_for(rows.size)
 
   salvage.of_rows(rows, linking.by_parent_key(rows.map(key_of), rows.map(parent_of)))
 }
@@ -69,6 +71,7 @@ pub fn from_depth_rows<Row, K: Key + Copy>(
   depth_of: fn(Row) -> Int,
 ) -> Outline<Row> fails Faulty {
   from rows
+  claim if succeeds { result.entries.size == rows.size }
 
   salvage.whole(salvage_depth_rows(rows, key_of, depth_of))
 }
@@ -80,6 +83,7 @@ pub fn salvage_depth_rows<Row, K: Key + Copy>(
   depth_of: fn(Row) -> Int,
 ) -> Salvage<Row> {
   from rows
+  claim result.is_accounted_for(rows.size)
 
   salvage.of_rows(rows, linking.by_depth_with_keys(rows.map(depth_of), rows.map(key_of)))
 }
@@ -95,6 +99,7 @@ pub fn from_unkeyed_depth_rows<Row>(rows: [Row], depth_of: fn(Row) -> Int) -> Ou
 // Like from_unkeyed_depth_rows, but returns the faults beside the rows that are sound.
 pub fn salvage_unkeyed_depth_rows<Row>(rows: [Row], depth_of: fn(Row) -> Int) -> Salvage<Row> {
   from rows
+  claim result.is_accounted_for(rows.size)
 
   salvage.of_rows(rows, linking.by_depth(rows.map(depth_of)))
 }
@@ -115,6 +120,7 @@ pub fn salvage_path_rows<Row, K: Key + Copy>(
   path_of: fn(Row) -> List<K>,
 ) -> Salvage<Row> {
   from rows
+  claim result.is_accounted_for(rows.size)
 
   salvage.of_rows(rows, linking.by_path(rows.map(path_of)))
 }
