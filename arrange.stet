@@ -46,7 +46,6 @@ fn families_of(links: [Link]) -> Families {
 pub fn reading_order(links: [Link]) -> List<Place> {
   proved require parents_exist(links)
   claim terminates
-  claim never panics
   claim every place in result { place.row < links.size }
   claim has_no_repeats(result)
   claim is_under_parents(result, links)

@@ -1,14 +1,17 @@
 // What can be wrong with rows. A row is named by its position in the input, counting from 0.
 
+// The positions of one or more rows.
+pub type Rows = List<Size> where it.size > 0
+
 pub type Fault =
   // No row is this one's parent.
   | orphan(Size)
   // These rows have the same key or path. They're in order, and the first is the one that it refers
   // to.
-  | duplicate(List<Size>)
+  | duplicate(Rows)
   // Each of these rows has the next as its parent, and the last has the first, which is the
   // earliest.
-  | parent_loop(List<Size>)
+  | parent_loop(Rows)
   // The row is more than one level below the nearest earlier row that's shallower, which is the
   // second number. If there's no such row, it's deeper than 0.
   | skipped_depth(Size, Size?)

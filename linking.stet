@@ -16,6 +16,8 @@ fn Linked.all_roots(row_count: Size) -> Linked {
 }
 
 fn Linked.detach(edit self, row: Size, take fault: Fault) {
+  require row < @links.size
+
   @links[row] = :detached
   @faults.push(fault)
 }

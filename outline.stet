@@ -18,7 +18,11 @@ pub fn of_trees<Node>(roots: [Node], children_of: fn(Node) -> List<read Node>) -
   // Siblings are pushed in reverse, so that the first is popped first.
   for root in reverse roots { pending.push(Entry { item: root, depth: 0 }) }
   while pending.pop() is some(entry) {
+    invariant every waiting in pending { waiting.depth <= entries.size }
+
     for child in reverse children_of(entry.item) {
+      invariant every waiting in pending { waiting.depth <= entries.size + 1 }
+
       pending.push(Entry { item: child, depth: entry.depth + 1 })
     }
 
@@ -30,13 +34,22 @@ pub fn of_trees<Node>(roots: [Node], children_of: fn(Node) -> List<read Node>) -
 
 pub fn of_places<Row>(rows: [Row], places: [Place]) -> Outline<Row> {
   from rows
+  proved require every place in places { place.row < rows.size }
+  claim result.entries.size == places.size
+  claim every at, entry in result.entries {
+    entry.depth == places[at].depth and identical(entry.item, rows[places[at].row])
+  }
 
-  Outline { entries: places.map(place => Entry { item: rows[place.row], depth: place.depth }) }
+  var entries = List<Entry<Row>>()
+  for place in places {
+    entries.push(Entry { item: rows[place.row], depth: place.depth })
+  }
+
+  Outline { entries }
 }
 
-// An item whose node can't be built yet. Its children start at `children_at` in the list of
-// finished nodes.
-type Unfinished<Item> { item: read Item, children_at: Size }
+// An item whose node can't be built yet, and those of its children that have been.
+type Unfinished<Item, Node> { item: read Item, children: List<Node> }
 
 // Builds a node from each item and its finished children, and returns the roots. `build` is called
 // once for each item, children first, and its first failure ends the call.
@@ -44,26 +57,33 @@ pub fn Outline.to_trees<Item, Node, E>(
   self,
   build: fn(Item, take List<Node>) -> Node fails E,
 ) -> List<Node> fails E {
-  var unfinished = List<Unfinished<Item>>(), finished = List<Node>()
+  claim terminates
+
+  var unfinished = List<Unfinished<Item, Node>>(), roots = List<Node>()
   for entry in @entries {
-    finish_down_to(entry.depth, edit unfinished, edit finished, build)
-    unfinished.push(Unfinished { item: entry.item, children_at: finished.size })
+    finish_down_to(entry.depth, edit unfinished, edit roots, build)
+    unfinished.push(Unfinished { item: entry.item, children: [] })
   }
 
-  finish_down_to(0, edit unfinished, edit finished, build)
-  finished
+  finish_down_to(0, edit unfinished, edit roots, build)
+  roots
 }
 
 // Builds the unfinished items at `depth` and below, deepest first.
 fn finish_down_to<Item, Node, E>(
   depth: Size,
-  edit unfinished: List<Unfinished<Item>>,
-  edit finished: List<Node>,
+  edit unfinished: List<Unfinished<Item, Node>>,
+  edit roots: List<Node>,
   build: fn(Item, take List<Node>) -> Node fails E,
 ) fails E {
-  while unfinished.size > depth and unfinished.pop() is some(parent) {
-    children = finished.split_off(parent.children_at)
-    finished.push(build(parent.item, children))
+  while unfinished.size > depth {
+    Unfinished { item, children } = unfinished.remove(unfinished.size - 1)
+    node = build(item, children)
+    if edit unfinished.last() is some(parent) {
+      parent.children.push(node)
+    } else {
+      roots.push(node)
+    }
   }
 }
 
@@ -116,8 +136,18 @@ pub fn Outline.to_path_rows<Item, K: Key + Copy, Row, E>(
 
 // Returns the position of each entry's parent.
 fn Outline.parents(self) -> List<Size?> {
+  claim result.size == @entries.size
+  claim every at, parent in result {
+    if parent is some(found) { found < at }
+  }
+
   var parents = List<Size?>(), ancestors = List<Size>()
   for at, entry in @entries {
+    invariant parents.size == at and every ancestor in ancestors { ancestor < at }
+    invariant every earlier, parent in parents {
+      if parent is some(found) { found < earlier }
+    }
+
     ancestors.truncate(entry.depth)
     parents.push(ancestors.last())
     ancestors.push(at)

@@ -15,23 +15,23 @@ pub data Salvage<Row> {
   left_out: List<Size>,
 }
 
-pub fn of_rows<Row>(rows: [Row], take linked: Linked) -> Salvage<Row> {
+pub fn of_rows<Row>(rows: [Row], linked: Linked) -> Salvage<Row> {
   from rows
   proved require linked.links.size == rows.size
   claim result.is_accounted_for(rows.size)
+  claim every fault in linked.faults { result.faults.has(fault) }
 
   places = arrange.reading_order(linked.links)
   left_out = arrange.left_out(rows.size, places)
-  loops = arrange.loops(linked.links, left_out).map(found => Fault.parent_loop(found))
-  Salvage {
-    sound: outline.of_places(rows, places),
-    faults: faults.in_order(linked.faults + loops),
-    left_out,
-  }
+  var found = copy linked.faults
+  for each in arrange.loops(linked.links, left_out) { found.push(:parent_loop(each)) }
+  Salvage { sound: outline.of_places(rows, places), faults: faults.in_order(found), left_out }
 }
 
 // Returns the outline of all the rows, or fails if there was any fault.
 pub fn whole<Row>(take salvage: Salvage<Row>) -> Outline<Row> fails Faulty {
+  claim succeeds == (old salvage).faults.is_empty()
+
   if not salvage.faults.is_empty() { fail Faulty { faults: salvage.faults } }
   salvage.sound
 }

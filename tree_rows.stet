@@ -5,6 +5,9 @@
 
 pub module
 
+// This also rules out recursion, which a deep tree would take past the end of the stack.
+must not panic
+
 import ./faults
 import ./linking
 import ./outline
@@ -15,6 +18,7 @@ pub type Entry<Item> = outline.Entry<Item>
 pub type Salvage<Row> = salvage.Salvage<Row>
 pub type Fault = faults.Fault
 pub type Faulty = faults.Faulty
+pub type Rows = faults.Rows
 
 // Reads trees whose nodes keep their children in a list.
 pub fn from_trees<Node>(roots: [Node], children_of: fn(Node) -> [Node]) -> Outline<Node> {
@@ -57,6 +61,7 @@ pub fn salvage_parent_rows<Row, K: Key + Copy>(
   parent_of: fn(Row) -> K?,
 ) -> Salvage<Row> {
   from rows
+  claim terminates
   claim result.is_accounted_for(rows.size)
 
   salvage.of_rows(rows, linking.by_parent_key(rows.map(key_of), rows.map(parent_of)))
@@ -83,6 +88,7 @@ pub fn salvage_depth_rows<Row, K: Key + Copy>(
   depth_of: fn(Row) -> Int,
 ) -> Salvage<Row> {
   from rows
+  claim terminates
   claim result.is_accounted_for(rows.size)
 
   salvage.of_rows(rows, linking.by_depth_with_keys(rows.map(depth_of), rows.map(key_of)))
@@ -92,6 +98,7 @@ pub fn salvage_depth_rows<Row, K: Key + Copy>(
 pub fn from_unkeyed_depth_rows<Row>(rows: [Row], depth_of: fn(Row) -> Int) -> Outline<Row>
     fails Faulty {
   from rows
+  claim if succeeds { result.entries.size == rows.size }
 
   salvage.whole(salvage_unkeyed_depth_rows(rows, depth_of))
 }
@@ -99,6 +106,7 @@ pub fn from_unkeyed_depth_rows<Row>(rows: [Row], depth_of: fn(Row) -> Int) -> Ou
 // Like from_unkeyed_depth_rows, but returns the faults beside the rows that are sound.
 pub fn salvage_unkeyed_depth_rows<Row>(rows: [Row], depth_of: fn(Row) -> Int) -> Salvage<Row> {
   from rows
+  claim terminates
   claim result.is_accounted_for(rows.size)
 
   salvage.of_rows(rows, linking.by_depth(rows.map(depth_of)))
@@ -110,6 +118,7 @@ pub fn salvage_unkeyed_depth_rows<Row>(rows: [Row], depth_of: fn(Row) -> Int) ->
 pub fn from_path_rows<Row, K: Key + Copy>(rows: [Row], path_of: fn(Row) -> List<K>) -> Outline<Row>
     fails Faulty {
   from rows
+  claim if succeeds { result.entries.size == rows.size }
 
   salvage.whole(salvage_path_rows(rows, path_of))
 }
@@ -120,6 +129,7 @@ pub fn salvage_path_rows<Row, K: Key + Copy>(
   path_of: fn(Row) -> List<K>,
 ) -> Salvage<Row> {
   from rows
+  claim terminates
   claim result.is_accounted_for(rows.size)
 
   salvage.of_rows(rows, linking.by_path(rows.map(path_of)))

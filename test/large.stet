@@ -59,10 +59,9 @@ fn round_trips(name: Str, rows: [Row], with_paths: Bool) {
   if not with_paths { return }
   timed("{name}, by paths", () => {
     outline = tree_rows.from_trees(roots, node => node.children)
-    flat = outline.to_path_rows(node => node.key, (_, path) => path)
-    back: List<Node> = tree_rows
-      .from_path_rows(flat, path => path)
-      .to_trees((path, children) => Node { key: path[path.size - 1], children })
+    flat = outline.to_path_rows(node => node.key, (node, path) => (node.key, path))
+    paths = tree_rows.from_path_rows(flat, row => row.1)
+    back: List<Node> = paths.to_trees((row, children) => Node { key: row.0, children })
     check(shape(back) == expected, name)
   })
 }
