@@ -11,3 +11,11 @@
 4. Every orphan, duplicate, loop and skipped depth is reported, with its rows, and sound rows are never refused.
 5. No depth of tree exhausts the stack, and no rows, however faulty, cause a crash or a hang.
 6. Work stays close to linear in the size of the rows.
+
+## Other rules that a user would notice
+- Faults are ordered by the first row that each names. A loop starts at its earliest row, and a row that only leads into a loop is left out but isn't named in it.
+- A row can have several faults. A duplicate whose parent is missing is also an orphan.
+- A parent key or path refers to the first row that has it. So a later duplicate's children go to the first, and a later duplicate is never part of a loop. With depths, the rows under a later duplicate are left out with it.
+- In depths 0, 2, 2, both of the later rows skip a depth. In 0, 2, 3, only the second does, and the third is left out because it's under it.
+- A path whose parent path has no row is an orphan, even if a shorter prefix has one. Missing ancestors are never made up.
+- `to_trees` builds children before their parent, and siblings in order. Duplicates are refused before `make_row` is first called.
