@@ -22,14 +22,8 @@ fn families_of(links: [Link]) -> Families {
   var first_child = List<Size?>.filled(links.size, none)
   var next_sibling = List<Size?>.filled(links.size, none)
   for row, link in reverse links {
-    invariant first_child.size == links.size and next_sibling.size == links.size
-    invariant is_first(first_root, links, :root, row)
     invariant every parent in 0..links.size {
       is_first(first_child[parent], links, :child_of(parent), row)
-    }
-
-    invariant every later in row..links.size {
-      links[later] is :detached or is_first(next_sibling[later], links, links[later], later + 1)
     }
 
     match link {
@@ -57,6 +51,7 @@ pub fn reading_order(links: [Link]) -> List<Place> {
   spec var visits = List.filled(links.size, Visit.waiting)
   spec var position = List.filled(links.size, 0)
   loop {
+    // The rows that have been visited are just those in `places`, and `position` says where.
     invariant visits.size == links.size and position.size == links.size
     invariant every at, place in places {
       place.row < links.size and visits[place.row] != :waiting and position[place.row] == at
@@ -67,6 +62,7 @@ pub fn reading_order(links: [Link]) -> List<Place> {
         or (0 <= position[row] < places.size and places[position[row]].row == row)
     }
 
+    // The open rows are just the ancestors, each of which is the parent of the next.
     invariant every depth, row in ancestors {
       row < links.size
         and visits[row] == :open
@@ -89,7 +85,6 @@ pub fn reading_order(links: [Link]) -> List<Place> {
     invariant follows_siblings(visits, links)
     invariant is_next(next, visits, links, link_at(ancestors, ancestors.size))
     invariant is_under_parents(places, links)
-    invariant has_siblings_in_order(places, links)
     decreases 2 * visits.count(visit => visit == :waiting) + ancestors.size
 
     if next is some(row) {
@@ -123,8 +118,6 @@ pub fn left_out(row_count: Size, places: [Place]) -> List<Size> {
 
   for row, has in has_place {
     invariant rows.size == has_place[..row].count(each => not each)
-    invariant every each in rows { each < row and not has_place[each] }
-    invariant every earlier in 0..row { has_place[earlier] or rows.has(earlier) }
 
     if not has { rows.push(row) }
   }
@@ -143,8 +136,7 @@ pub fn loops(links: [Link], starts: [Size]) -> List<List<Size>> {
   // A climb stops at any row that has been reached before, so no row is climbed through twice.
   var is_reached = List.filled(links.size, false), found = List<List<Size>>()
   for done, start in starts {
-    invariant is_reached.size == links.size
-    invariant every rows in found { is_loop(links, rows) }
+    // If no row leads to a root or a detached row, the very first climb has to meet its own trail.
     invariant if done == 0 {
       every has in is_reached { not has }
     } else {
@@ -153,7 +145,6 @@ pub fn loops(links: [Link], starts: [Size]) -> List<List<Size>> {
 
     var row = start, trail = List<Size>()
     while not is_reached[row] and links[row] is :child_of(parent) {
-      invariant is_reached.size == links.size and row < links.size
       invariant climbs(links, trail, row)
       invariant if done == 0 {
         every at, has in is_reached {

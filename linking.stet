@@ -34,17 +34,10 @@ fn Linked.add_duplicates(edit self, duplicates: [List<Size>]) {
     link == if is_later_row(duplicates, row) { :detached } else { (old @links)[row] }
   }
 
-  for done, rows in duplicates {
-    invariant @links.size == old @links.size
-    invariant @faults == old @faults + duplicates[..done].map(each => Fault.duplicate(each))
-    invariant every row, link in @links {
-      link == if is_later_row(duplicates[..done], row) { :detached } else { (old @links)[row] }
-    }
-
+  for rows in duplicates {
     @faults.push(:duplicate(rows))
     spec before = @links
     for at in 1..rows.size {
-      invariant @links.size == before.size
       invariant every row, link in @links {
         link
           == if (any earlier in 1..at { rows[earlier] == row }) { :detached } else { before[row] }
@@ -91,10 +84,6 @@ pub fn by_parent_key<K: Key + Copy>(keys: [K], parent_keys: [K?]) -> Linked {
       if is_missing(keys, parent_keys[at]) { linked.faults.has(:orphan(at)) }
     }
 
-    invariant every fault in linked.faults {
-      fault is :orphan(at) and at < keys.size and is_missing(keys, parent_keys[at])
-    }
-
     parent_key = parent_keys[row] else continue
     if index.first_rows.get(parent_key) is some(parent) {
       linked.links[row] = :child_of(parent)
@@ -124,18 +113,6 @@ pub fn by_depth(depths: [Int]) -> Linked {
 
   var linked = Linked.all_roots(depths.size), ancestors = List<Size>()
   for row, depth in depths {
-    invariant linked.links.size == depths.size
-    invariant every at in 0..row { fits_depth(linked.links[at], depths, at) }
-    invariant every at in 0..row {
-      if linked.links[at] is :detached {
-        any fault in linked.faults { is_depth_fault(fault, depths, at) }
-      }
-    }
-
-    invariant every fault in linked.faults {
-      any at in 0..depths.size { is_depth_fault(fault, depths, at) }
-    }
-
     invariant if row == 0 { ancestors.is_empty() } else { ancestors.last() == row - 1 }
     invariant every at, ancestor in ancestors {
       ancestor < row and is_above(ancestors.get(at - 1), depths, ancestor)
@@ -152,7 +129,6 @@ pub fn by_depth(depths: [Int]) -> Linked {
     }
 
     above = ancestors.last()
-    prove is_above(above, depths, row)
     if depth < 0 {
       linked.detach(row, :negative_depth(row))
     } else if depth == 0 {
@@ -195,15 +171,7 @@ pub fn by_path<K: Key + Copy>(paths: [List<K>]) -> Linked {
   }
 
   var linked = by_parent_key(paths.map(path => path[..]), paths.map(path => parent_path(path)))
-  spec earlier_faults = linked.faults
-  prove reports_duplicates(earlier_faults, paths)
   for row, path in paths {
-    invariant linked.links.size == paths.size
-    invariant every fault in earlier_faults { linked.faults.has(fault) }
-    invariant every at in 0..row {
-      if paths[at].is_empty() { linked.faults.has(:empty_path(at)) }
-    }
-
     if path.is_empty() { linked.detach(row, :empty_path(row)) }
   }
 

@@ -144,9 +144,6 @@ fn Outline.parents(self) -> List<Size?> {
   var parents = List<Size?>(), ancestors = List<Size>()
   for at, entry in @entries {
     invariant parents.size == at and every ancestor in ancestors { ancestor < at }
-    invariant every earlier, parent in parents {
-      if parent is some(found) { found < earlier }
-    }
 
     ancestors.truncate(entry.depth)
     parents.push(ancestors.last())
