@@ -1,6 +1,7 @@
 // Compares the package with a slow, plain model of the rules, on rows that are mostly faulty. The
 // model calls none of the package's code.
 import tree_rows { Fault, Faulty, Outline, Salvage }
+import ./samples { text_key }
 
 // What a reading of some rows comes to. `sound` has each sound row's position and depth, in order.
 data Reading { sound: List<(Int, Int)>, faults: Set<Fault>, left_out: List<Int> }
@@ -67,7 +68,23 @@ fn model_duplicates<K: Equal>(keys: [K]) -> List<Fault> {
   faults
 }
 
+// Each `check_` function tries its rows with Int keys, and again with text keys.
 fn check_parents(keys: [Int], parent_keys: [Int?]) {
+  compare_parents(keys, parent_keys)
+  compare_parents(keys.map(text_key), parent_keys.map(parent => parent.map(text_key)))
+}
+
+fn check_depths(keys: [Int], depths: [Int]) {
+  compare_depths(keys, depths)
+  compare_depths(keys.map(text_key), depths)
+}
+
+fn check_paths(paths: [List<Int>]) {
+  compare_paths(paths)
+  compare_paths(paths.map(path => path.map(text_key)))
+}
+
+fn compare_parents<K: Key + Copy>(keys: [K], parent_keys: [K?]) {
   parents = parent_keys.map(parent => keys.find(try parent))
   var faults = model_duplicates(keys)
   for row in 0..keys.size {
@@ -91,7 +108,7 @@ fn check_parents(keys: [Int], parent_keys: [Int?]) {
   )
 }
 
-fn check_depths(keys: [Int], depths: [Int]) {
+fn compare_depths<K: Key + Copy>(keys: [K], depths: [Int]) {
   var parents = List<Int?>(), faults = List<Fault>()
   for row, depth in depths {
     above = depths[..row].find_last_where(earlier => earlier < depth)
@@ -115,7 +132,7 @@ fn check_depths(keys: [Int], depths: [Int]) {
   )
 }
 
-fn check_paths(paths: [List<Int>]) {
+fn compare_paths<K: Key + Copy>(paths: [List<K>]) {
   var parents = List<Int?>(), faults = model_duplicates(paths)
   for row, path in paths {
     parent = paths.find_where(
@@ -182,4 +199,29 @@ test "paths: every four rows from a few paths" {
 
 test "paths: generated rows" (picks: List<List<Bool>>) {
   check_paths(picks.map(steps => steps.first_items(3).map(step => Int(step))))
+}
+
+test "paths: every three rows whose keys would run together if they were joined" {
+  choices: List<List<Text>> = [
+    [],
+    [""],
+    ["", ""],
+    ["a"],
+    ["a", ""],
+    ["", "a"],
+    ["a", "b"],
+    ["ab"],
+    ["a/b"],
+    ["a", "b", "c"],
+    ["a/b", "c"],
+    ["a", "b/c"],
+  ]
+
+  each_list(3, choices.size, picks => compare_paths(picks.map(pick => choices[pick])))
+}
+
+test "keys that borrow their text are compared by what it says" (picks: List<(u8, u8?)>) {
+  names = picks.map(pick => text_key(pick.0 % 12))
+  parents = picks.map(pick => pick.1.map(parent => text_key(parent % 12)))
+  compare_parents(names.map(name => name[..]), parents.map(parent => parent.map(name => name[..])))
 }

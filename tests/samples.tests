@@ -1,4 +1,4 @@
-// Trees that several test files use.
+// Trees and keys that several test files use.
 
 pub data Tree { key: Int, children: List<Tree> = [] }
 
@@ -36,4 +36,11 @@ pub fn is_chain(roots: [Tree], size: Size) -> Bool {
   }
 
   level.is_empty()
+}
+
+// Returns a different text for each number. The first few are easily taken for one another, or for
+// no key at all, and the rest only differ after a long start.
+pub fn text_key(number: Int) -> Text {
+  alike: List<Text> = ["", "a", "A", "a ", "\u{e9}", "e\u{301}", "1", "01", "a\0", "a/a"]
+  alike.get(number) else "{"long ".repeat(8)}{number}"
 }
