@@ -1,7 +1,7 @@
 // Runs a million rows through each conversion, in the shapes that would be slowest or deepest, and
 // prints the times. Work that grew with the square of the rows would take hours.
 import random
-import tree_rows { Outline }
+import tree_rows { Outline, Salvage }
 
 const size = 1_000_000
 
@@ -40,7 +40,7 @@ fn shape(roots: [Node]) -> List<(Int, Size)> {
 fn round_trips(name: Str, rows: [Row], with_paths: Bool) {
   roots: List<Node> = read_rows(rows).to_trees((row, children) => Node { key: row.key, children })
   expected = shape(roots)
-  check(expected.size == size, "{name} lost rows")
+  check(expected.size == rows.size, "{name} lost rows")
 
   timed("{name}, by parent keys", () => {
     outline = tree_rows.from_trees(roots, node => node.children)
@@ -66,10 +66,105 @@ fn round_trips(name: Str, rows: [Row], with_paths: Bool) {
   })
 }
 
+fn check_counts<Item>(name: Str, found: Salvage<Item>, fault_count: Int, left_out_count: Int) {
+  check(found.faults.size == fault_count and found.left_out.size == left_out_count, name)
+}
+
 fn faulty(name: Str, rows: [Row], fault_count: Int, left_out_count: Int) {
   timed(name, () => {
     found = tree_rows.salvage_parent_rows(rows, row => row.key, row => row.parent)
-    check(found.faults.size == fault_count and found.left_out.size == left_out_count, name)
+    check_counts(name, found, fault_count, left_out_count)
+  })
+}
+
+// Each row is a key and a depth.
+fn faulty_depths(name: Str, row_at: fn(Int) -> (Int, Int), fault_count: Int, left_out_count: Int) {
+  rows = List.filled_by(size, row_at)
+  timed(name, () => {
+    found = tree_rows.salvage_depth_rows(rows, row => row.0, row => row.1)
+    check_counts(name, found, fault_count, left_out_count)
+  })
+}
+
+fn faulty_paths(name: Str, paths: [List<Int>], fault_count: Int, left_out_count: Int) {
+  timed(name, () => {
+    check_counts(
+      name,
+      tree_rows.salvage_path_rows(paths, path => path),
+      fault_count,
+      left_out_count,
+    )
+  })
+}
+
+fn repeated_depth_keys() {
+  half = size / 2
+  faulty_depths("roots with one key", _ => (0, 0), 1, size - 1)
+  faulty_depths("a chain with one key", at => (0, at), 1, size - 1)
+  faulty_depths("roots with each key twice", at => (at % half, 0), half, half)
+  faulty_depths("a chain that repeats its keys", at => (at % half, at), half, half)
+  faulty_depths("repeated keys at negative depths", at => (at / 2, -1 - at), size + half, size)
+}
+
+fn long_paths() {
+  // These have 8 and 10 million keys in their paths.
+  chain = List.filled_by(4000, key => Row { key, parent: if key > 0 { key - 1 } else { none } })
+  round_trips("a chain of long paths", chain, with_paths: true)
+  broom = List.filled_by(100_000, key => Row {
+    key,
+    parent: if key > 0 { min(key - 1, 99) } else { none },
+  })
+
+  round_trips("many long paths with one start", broom, with_paths: true)
+
+  // Work that grew with the square of one path would take hours on these.
+  faulty_paths("very long orphans", List.filled_by(8, at => List.filled(size, at)), 8, 8)
+  faulty_paths("one very long path, repeated", List.filled(8, List.filled(size, 0)), 9, 8)
+
+  // So would an index that only looked at some of a path's keys.
+  count = 200_000
+  for place in [0, 20, 39] {
+    paths =
+      List.filled_by(count, at => List.filled_by(40, step => if step == place { at } else { 0 }))
+    faulty_paths("orphans that only differ at step {place}", paths, count, count)
+  }
+}
+
+fn many_faulty_paths() {
+  half = size / 2
+  faulty_paths("only orphaned paths", List.filled_by(size, at => [at, at]), size, size)
+  faulty_paths("only empty paths", List.filled(size, List<Int>()), size + 1, size)
+  faulty_paths("one path", List.filled_by(size, _ => [0]), 1, size - 1)
+  faulty_paths("each path twice", List.filled_by(size, at => [at % half]), half, half)
+  under_orphan: List<List<Int>> =
+    List.filled_by(size, at => if at == 0 { [0, 0] } else { [0, 0, at] })
+  faulty_paths("paths under an orphan", under_orphan, 1, size)
+}
+
+// The keys only differ in the middle, as URLs often do.
+fn text_key(key: Int) -> Text {
+  "https://example.com/forum/threads/{key}/comments/index.html"
+}
+
+fn text_keys(rows: [Row]) {
+  outline = read_rows(rows)
+  expected = outline.to_depth_rows((row, depth) => (row.key, depth))
+
+  timed("text keys, by parent keys", () => {
+    flat = outline.to_parent_rows(row => text_key(row.key), (row, parent) => (row.key, parent))
+    back = tree_rows.from_parent_rows(flat, row => text_key(row.0), row => row.1)
+    check(back.to_depth_rows((row, depth) => (row.0, depth)) == expected, "text parent keys")
+  })
+
+  timed("text keys, by depths", () => {
+    back = tree_rows.from_depth_rows(expected, row => text_key(row.0), row => row.1)
+    check(back.to_depth_rows((row, depth) => (row.0, depth)) == expected, "text keys with depths")
+  })
+
+  timed("text keys, by paths", () => {
+    flat = outline.to_path_rows(row => text_key(row.key), (row, path) => (row.key, path))
+    back = tree_rows.from_path_rows(flat, row => row.1)
+    check(back.to_depth_rows((row, depth) => (row.0, depth)) == expected, "text paths")
   })
 }
 
@@ -96,4 +191,9 @@ fn main() {
     found = tree_rows.salvage_unkeyed_depth_rows(depths, depth => depth)
     check(found.faults.size == size, "skipped depths")
   })
+
+  repeated_depth_keys()
+  long_paths()
+  many_faulty_paths()
+  text_keys(rows_by(key => if key >= 1000 { key % 1000 } else { none }))
 }
