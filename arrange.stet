@@ -1,6 +1,8 @@
 // Puts rows in reading order, given each one's parent. This only deals in rows' positions, so it's
 // the same for every form of row.
 
+part proofs/arrange
+
 // Where a row belongs. A detached row has a fault, so it has no place in the trees.
 pub type Link = root | child_of(Size) | detached
 
@@ -131,6 +133,11 @@ pub fn loops(links: [Link], starts: [Size]) -> List<List<Size>> {
   proved require parents_exist(links) and every start in starts { start < links.size }
   claim terminates
   claim every rows in result { is_loop(links, rows) }
+  claim every rows in result { is_from_earliest(rows) }
+  claim every start in starts {
+    if is_on_loop(links, start) { is_in_any(result, start) }
+  }
+
   claim if not starts.is_empty() and never_reach_a_top(links, starts) { not result.is_empty() }
 
   // A climb stops at any row that has been reached before, so no row is climbed through twice.
@@ -143,9 +150,27 @@ pub fn loops(links: [Link], starts: [Size]) -> List<List<Size>> {
       not found.is_empty() or not never_reach_a_top(links, starts)
     }
 
+    // Of the rows that are on loops, those that have been reached are just those that were found.
+    invariant is_reached.size == links.size
+    invariant every rows in found { is_loop(links, rows) and is_from_earliest(rows) }
+    invariant every rows in found {
+      every row in rows { is_reached[row] }
+    }
+
+    invariant every row, has in is_reached {
+      if has and is_on_loop(links, row) { is_in_any(found, row) }
+    }
+
+    invariant every row in starts[..done] { is_reached[row] or links[row] is not :child_of(_) }
+
+    spec was_reached = is_reached
     var row = start, trail = List<Size>()
     while not is_reached[row] and links[row] is :child_of(parent) {
       invariant climbs(links, trail, row)
+      invariant is_reached.size == links.size and trail.all_distinct(each => each)
+      invariant every at, has in is_reached { has == (was_reached[at] or trail.has(at)) }
+      invariant every each in trail { not was_reached[each] }
+      invariant row == start or is_reached[start]
       invariant if done == 0 {
         every at, has in is_reached {
           if has { trail.has(at) }
@@ -158,6 +183,22 @@ pub fn loops(links: [Link], starts: [Size]) -> List<List<Size>> {
       is_reached[row] = true
       trail.push(row)
       row = parent
+    }
+
+    // A row of the trail can only be on a loop if the climb has met its own trail above that row.
+    prove every at, each in trail {
+      if is_on_loop(links, each) { trail.find(row) is some(met) and trail[met..].has(each) }
+    } by {
+      ends_on_loop(links, trail, row, at)
+      if trail.find(row) is some(met) {
+        prove is_loop(links, trail[met..])
+        shares_loop(links, trail, row, at, trail[met..])
+      } else {
+        prove is_in_any(found, row)
+        if found.first_where(rows => rows.has(row)) is some(rows) {
+          shares_loop(links, trail, row, at, rows)
+        }
+      }
     }
 
     if trail.find(row) is some(at) { found.push(earliest_first(trail.split_off(at))) }
@@ -244,6 +285,20 @@ spec fn climbs(links: [Link], rows: [Size], end: Size) -> Bool {
 
 pub spec fn is_loop(links: [Link], rows: [Size]) -> Bool {
   rows.size > 0 and climbs(links, rows, rows[0])
+}
+
+pub spec fn is_on_loop(links: [Link], row: Int) -> Bool {
+  opaque
+  any rows: List<Size> { is_loop(links, rows) and rows.has(row) }
+}
+
+// Whether the first of these rows is the earliest, and none is listed twice.
+pub spec fn is_from_earliest(rows: [Size]) -> Bool {
+  rows.all_distinct(row => row) and every row in rows { rows[0] <= row }
+}
+
+pub spec fn is_in_any(groups: [List<Size>], row: Int) -> Bool {
+  any rows in groups { rows.has(row) }
 }
 
 // Whether each of these rows has another of them as its parent.
