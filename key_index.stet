@@ -23,7 +23,7 @@ pub fn of<K: Key + Copy>(keys: [K]) -> KeyIndex<K> {
 
     invariant every earlier in 0..row { first_rows.has(keys[earlier]) }
     invariant every first, rows in duplicates {
-      share_a_key(keys, rows) and rows[0] == first and rows.all(each => each < row)
+      are_with_one_key(keys, rows) and rows[0] == first and rows.all(each => each < row)
     }
 
     invariant every earlier in 0..row {
@@ -52,8 +52,15 @@ pub spec fn is_first_row<K: Equal + Exact>(keys: [K], row: Int) -> Bool {
   0 <= row < keys.size and every earlier in 0..row { keys[earlier] != keys[row] }
 }
 
-// Whether these are two or more rows with one key, in order from the first row that has it.
+// Whether these are all the rows that have some key, in order, and there are two or more.
 pub spec fn share_a_key<K: Equal + Exact>(keys: [K], rows: [Size]) -> Bool {
+  are_with_one_key(keys, rows) and every row, key in keys {
+    if key == keys[rows[0]] { rows.has(row) }
+  }
+}
+
+// Whether these are two or more rows with one key, in order from the first row that has it.
+spec fn are_with_one_key<K: Equal + Exact>(keys: [K], rows: [Size]) -> Bool {
   rows.size >= 2 and is_first_row(keys, rows[0]) and every at in 1..rows.size {
     rows[0] <= rows[at - 1] < rows[at] < keys.size and keys[rows[at]] == keys[rows[0]]
   }

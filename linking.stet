@@ -3,6 +3,7 @@
 import ./arrange { Link, parents_exist }
 import ./faults { Fault }
 import ./key_index { is_first_row, share_a_key }
+import ./rules { is_above, is_depth_fault, is_duplicate_fault, is_missing, reports_duplicates }
 
 // There's one link for each row, and a fault for each row that's detached.
 pub type Linked { pub readonly links: List<Link>, pub readonly faults: List<Fault> }
@@ -51,6 +52,7 @@ fn Linked.add_duplicates(edit self, duplicates: [List<Size>]) {
 pub fn by_parent_key<K: Key + Copy>(keys: [K], parent_keys: [K?]) -> Linked {
   require parent_keys.size == keys.size
   claim result.links.size == keys.size
+  claim result.links == rules.links_by_key(keys, parent_keys)
   claim every row, link in result.links {
     if is_first_row(keys, row) {
       fits_parent_key(link, keys, parent_keys[row])
@@ -100,6 +102,7 @@ pub fn by_parent_key<K: Key + Copy>(keys: [K], parent_keys: [K?]) -> Linked {
 // So the rows below a faulty one are never given to some other parent.
 pub fn by_depth(depths: [Int]) -> Linked {
   claim result.links.size == depths.size
+  claim result.links == rules.links_by_depth(depths)
   claim every row, link in result.links { fits_depth(link, depths, row) }
   claim every row, link in result.links {
     if link is :detached {
@@ -148,8 +151,13 @@ pub fn by_depth(depths: [Int]) -> Linked {
 pub fn by_depth_with_keys<K: Key + Copy>(depths: [Int], keys: [K]) -> Linked {
   require keys.size == depths.size
   claim result.links.size == depths.size
+  claim result.links == rules.links_by_depth_and_key(depths, keys)
   claim reports_duplicates(result.faults, keys)
   claim every fault in by_depth(depths).faults { result.faults.has(fault) }
+  claim every fault in result.faults {
+    is_duplicate_fault(fault, keys)
+      or any row in 0..depths.size { is_depth_fault(fault, depths, row) }
+  }
 
   var linked = by_depth(depths)
   linked.add_duplicates(key_index.of(keys).duplicates.values())
@@ -159,16 +167,17 @@ pub fn by_depth_with_keys<K: Key + Copy>(depths: [Int], keys: [K]) -> Linked {
 // A whole path is its row's key, and the same path without its last step is its parent's.
 pub fn by_path<K: Key + Copy>(paths: [List<K>]) -> Linked {
   claim result.links.size == paths.size
+  claim result.links == rules.links_by_path(paths)
   claim reports_duplicates(result.faults, paths)
   claim every row, path in paths {
     if path.is_empty() { result.faults.has(:empty_path(row)) }
   }
 
   claim every row, path in paths {
-    if path.size > 1 and (every other in paths { other != path[..path.size - 1] }) {
-      result.faults.has(:orphan(row))
-    }
+    if rules.is_orphan_path(paths, path) { result.faults.has(:orphan(row)) }
   }
+
+  claim every fault in result.faults { rules.is_path_fault(fault, paths) }
 
   var linked = by_parent_key(paths.map(path => path[..]), paths.map(path => parent_path(path)))
   for row, path in paths {
@@ -191,16 +200,6 @@ spec fn is_later_row(groups: [List<Size>], row: Int) -> Bool {
   }
 }
 
-spec fn reports_duplicates<K: Equal + Exact>(faults: [Fault], keys: [K]) -> Bool {
-  every row in 0..keys.size {
-    is_first_row(keys, row) or any fault in faults { fault is :duplicate(rows) and rows.has(row) }
-  }
-}
-
-spec fn is_missing<K: Equal + Exact>(keys: [K], parent_key: K?) -> Bool {
-  parent_key is some(wanted) and every key in keys { key != wanted }
-}
-
 spec fn fits_parent_key<K: Equal + Exact>(link: Link, keys: [K], parent_key: K?) -> Bool {
   match link {
     :root => parent_key is none
@@ -209,33 +208,11 @@ spec fn fits_parent_key<K: Equal + Exact>(link: Link, keys: [K], parent_key: K?)
   }
 }
 
-// Whether `above` is the nearest earlier row that's shallower than this one, or none if there isn't
-// one.
-spec fn is_above(above: Size?, depths: [Int], row: Int) -> Bool {
-  0 <= row < depths.size
-    and (if above is some(found) { found < row and depths[found] < depths[row] })
-    and every between in 0..row {
-      depths[between] >= depths[row] or (above is some(found) and between <= found)
-    }
-}
-
 spec fn fits_depth(link: Link, depths: [Int], row: Int) -> Bool {
   0 <= row < depths.size and match link {
     :root => depths[row] == 0
     :child_of(parent) =>
       depths[row] > 0 and is_above(parent, depths, row) and depths[parent] == depths[row] - 1
     :detached => true
-  }
-}
-
-// Whether the fault is about this row's depth, and is true.
-spec fn is_depth_fault(fault: Fault, depths: [Int], row: Int) -> Bool {
-  0 <= row < depths.size and match fault {
-    :negative_depth(at) => at == row and depths[row] < 0
-    :skipped_depth(at, above) => at == row
-      and depths[row] > 0
-      and is_above(above, depths, row)
-      and if above is some(found) { depths[row] - depths[found] > 1 }
-    else => false
   }
 }

@@ -1,0 +1,119 @@
+// What each form of rows means: where each row belongs, and which faults the rows have. The claims
+// on reading rows are written in these terms. None of this runs, and it calls none of the code that
+// it judges.
+
+import ./arrange { Link }
+import ./faults { Fault }
+import ./key_index { is_first_row, share_a_key }
+
+// Rows with parent keys.
+
+// A row belongs under the first row that has its parent's key, unless it's a later duplicate.
+pub spec fn links_by_key<K: Equal + Exact>(keys: [K], parent_keys: [K?]) -> [Link] {
+  require parent_keys.size == keys.size
+
+  range_list(0, keys.size).map(row => {
+    if not is_first_row(keys, row) { return Link.detached }
+    if parent_keys[row] is some(key) { link_to(keys.find(key)) } else { Link.root }
+  })
+}
+
+pub spec fn is_missing<K: Equal + Exact>(keys: [K], parent_key: K?) -> Bool {
+  parent_key is some(wanted) and every key in keys { key != wanted }
+}
+
+// Rows with depths.
+
+pub spec fn links_by_depth(depths: [Int]) -> [Link] {
+  range_list(0, depths.size).map(row => {
+    if depths[row] == 0 { return Link.root }
+    if has_bad_depth(depths, row) { Link.detached } else { link_to(row_above(depths, row)) }
+  })
+}
+
+pub spec fn links_by_depth_and_key<K: Equal + Exact>(depths: [Int], keys: [K]) -> [Link] {
+  range_list(0, depths.size).map(row => {
+    if is_first_row(keys, row) { links_by_depth(depths)[row] } else { Link.detached }
+  })
+}
+
+// The nearest earlier row that's shallower than this one.
+pub spec fn row_above(depths: [Int], row: Int) -> Int? {
+  require 0 <= row < depths.size
+  claim if result is some(found) { 0 <= found < row and depths[found] < depths[row] }
+  claim every between in (result else -1) + 1..row { depths[between] >= depths[row] }
+
+  depths[..row].find_last_where(depth => depth < depths[row])
+}
+
+// Whether the row's depth is negative, or skips a level.
+pub spec fn has_bad_depth(depths: [Int], row: Int) -> Bool {
+  require 0 <= row < depths.size
+
+  depths[row] < 0
+    or (depths[row] > 0
+      and not (row_above(depths, row) is some(above) and depths[above] == depths[row] - 1))
+}
+
+// Whether the fault is about this row's depth, and is true.
+pub spec fn is_depth_fault(fault: Fault, depths: [Int], row: Int) -> Bool {
+  0 <= row < depths.size and match fault {
+    :negative_depth(at) => at == row and depths[row] < 0
+    :skipped_depth(at, above) => at == row
+      and depths[row] > 0
+      and is_above(above, depths, row)
+      and if above is some(found) { depths[row] - depths[found] > 1 }
+    else => false
+  }
+}
+
+// Whether `above` is the nearest earlier row that's shallower than this one, or none if there isn't
+// one.
+pub spec fn is_above(above: Size?, depths: [Int], row: Int) -> Bool {
+  0 <= row < depths.size
+    and (if above is some(found) { found < row and depths[found] < depths[row] })
+    and every between in 0..row {
+      depths[between] >= depths[row] or (above is some(found) and between <= found)
+    }
+}
+
+// Rows with paths.
+
+// A row belongs under the first row that has its path without the last key, unless it's a later
+// duplicate.
+pub spec fn links_by_path<K: Equal + Exact>(paths: [List<K>]) -> [Link] {
+  range_list(0, paths.size).map(row => {
+    path = paths[row]
+    if path.is_empty() or not is_first_row(paths, row) { return Link.detached }
+    if path.size == 1 { Link.root } else { link_to(paths.find(path[..path.size - 1])) }
+  })
+}
+
+pub spec fn is_orphan_path<K: Equal + Exact>(paths: [List<K>], path: [K]) -> Bool {
+  path.size > 1 and every other in paths { other != path[..path.size - 1] }
+}
+
+pub spec fn is_path_fault<K: Equal + Exact>(fault: Fault, paths: [List<K>]) -> Bool {
+  match fault {
+    :empty_path(row) => row < paths.size and paths[row].is_empty()
+    :orphan(row) => row < paths.size and is_orphan_path(paths, paths[row])
+    else => is_duplicate_fault(fault, paths)
+  }
+}
+
+// Every form.
+
+spec fn link_to(parent: Int?) -> Link {
+  if parent is some(row) and Size.of(row) is some(found) { :child_of(found) } else { :detached }
+}
+
+pub spec fn reports_duplicates<K: Equal + Exact>(faults: [Fault], keys: [K]) -> Bool {
+  every row in 0..keys.size {
+    is_first_row(keys, row) or any fault in faults { fault is :duplicate(rows) and rows.has(row) }
+  }
+}
+
+// Whether the fault lists all the rows that have some key, in order, and there are several.
+pub spec fn is_duplicate_fault<K: Equal + Exact>(fault: Fault, keys: [K]) -> Bool {
+  fault is :duplicate(rows) and share_a_key(keys, rows)
+}
