@@ -109,6 +109,7 @@ pub fn left_out(row_count: Size, places: [Place]) -> List<Size> {
   claim every row in result { row < row_count and not is_placed(places, row) }
   claim every row in 0..row_count { is_placed(places, row) or result.has(row) }
   claim result.size + places.size == row_count
+  claim is_ascending(result)
 
   var has_place = List.filled(row_count, false), rows = List<Size>()
   for done, place in places {
@@ -226,6 +227,19 @@ spec fn is_first(found: Size?, links: [Link], link: Link, start: Int) -> Bool {
     and every row, other in links {
       if start <= row and other == link { found is some(first) and first <= row }
     }
+}
+
+pub spec fn is_ascending(rows: [Size]) -> Bool {
+  every at in 1..rows.size { rows[at - 1] < rows[at] }
+}
+
+// Whether these are the places of the roots and all their descendants, each under its parent and
+// after its earlier siblings.
+pub spec fn is_reading_order(places: [Place], links: [Link]) -> Bool {
+  has_no_repeats(places)
+    and is_under_parents(places, links)
+    and has_siblings_in_order(places, links)
+    and is_complete(places, links)
 }
 
 pub spec fn is_placed(places: [Place], row: Int) -> Bool {

@@ -1,7 +1,7 @@
 // The form that every conversion passes through: a forest's items in reading order, each with its
 // depth. Nothing here recurses, so the depth of a tree costs memory and not stack.
 
-import ./arrange { Place }
+import ./arrange { Link, Place }
 import ./faults { Faulty }
 import ./key_index
 
@@ -35,10 +35,7 @@ pub fn of_trees<Node>(roots: [Node], children_of: fn(Node) -> List<read Node>) -
 pub fn of_places<Row>(rows: [Row], places: [Place]) -> Outline<Row> {
   from rows
   proved require every place in places { place.row < rows.size }
-  claim result.entries.size == places.size
-  claim every at, entry in result.entries {
-    entry.depth == places[at].depth and identical(entry.item, rows[places[at].row])
-  }
+  claim result.lists(rows, places)
 
   var entries = List<Entry<Row>>()
   for place in places {
@@ -151,4 +148,25 @@ fn Outline.parents(self) -> List<Size?> {
   }
 
   parents
+}
+
+// The claims are written in these terms.
+
+// Whether each entry has the row and the depth of its place.
+pub spec fn Outline.lists<Row>(self, rows: [Row], places: [Place]) -> Bool {
+  @entries.size == places.size and every at, place in places {
+    place.row < rows.size
+      and identical(@entries[at].item, rows[place.row])
+      and @entries[at].depth == place.depth
+  }
+}
+
+// Whether it has every row once, under the parent that `links` gives it, and with siblings in row
+// order.
+pub spec fn Outline.follows<Row>(self, rows: [Row], links: [Link]) -> Bool {
+  any places: List<Place> {
+    @lists(rows, places)
+      and arrange.is_reading_order(places, links)
+      and every row in 0..rows.size { arrange.is_placed(places, row) }
+  }
 }

@@ -1,6 +1,6 @@
 // Sorts linked rows into those that make trees and those that don't.
 
-import ./arrange
+import ./arrange { Link, Place }
 import ./faults { Fault, Faulty }
 import ./linking { Linked }
 import ./outline { Outline }
@@ -19,6 +19,8 @@ pub fn of_rows<Row>(rows: [Row], linked: Linked) -> Salvage<Row> {
   from rows
   proved require linked.links.size == rows.size
   claim result.is_accounted_for(rows.size)
+  claim result.follows(rows, linked.links)
+  claim if result.left_out.is_empty() { result.sound.follows(rows, linked.links) }
   claim every fault in linked.faults { result.faults.has(fault) }
 
   places = arrange.reading_order(linked.links)
@@ -41,4 +43,16 @@ pub fn whole<Row>(take salvage: Salvage<Row>) -> Outline<Row> fails Faulty {
 pub spec fn Salvage.is_accounted_for(self, row_count: Int) -> Bool {
   @sound.entries.size + @left_out.size == row_count
     and (@left_out.is_empty() or not @faults.is_empty())
+}
+
+// Whether `sound` has the roots and all their descendants, each once, under the parent that `links`
+// gives it and with siblings in row order, and `left_out` has just the other rows, in order.
+pub spec fn Salvage.follows<Row>(self, rows: [Row], links: [Link]) -> Bool {
+  arrange.is_ascending(@left_out)
+    and (every row in @left_out { row < rows.size })
+    and any places: List<Place> {
+      @sound.lists(rows, places)
+        and arrange.is_reading_order(places, links)
+        and every row in 0..rows.size { @left_out.has(row) != arrange.is_placed(places, row) }
+    }
 }

@@ -8,9 +8,11 @@ pub module
 // This also rules out recursion, which a deep tree would take past the end of the stack.
 must not panic
 
+import ./arrange
 import ./faults
 import ./linking
 import ./outline
+import ./rules
 import ./salvage
 
 pub type Outline<Item> = outline.Outline<Item>
@@ -19,6 +21,10 @@ pub type Salvage<Row> = salvage.Salvage<Row>
 pub type Fault = faults.Fault
 pub type Faulty = faults.Faulty
 pub type Rows = faults.Rows
+
+// Only the claims use these.
+pub type Link = arrange.Link
+pub type Place = arrange.Place
 
 // Reads trees whose nodes keep their children in a list.
 pub fn from_trees<Node>(roots: [Node], children_of: fn(Node) -> [Node]) -> Outline<Node> {
@@ -50,6 +56,9 @@ pub fn from_parent_rows<Row, K: Key + Copy>(
 ) -> Outline<Row> fails Faulty {
   from rows
   claim if succeeds { result.entries.size == rows.size }
+  claim if succeeds {
+    result.follows(rows, rules.links_by_key(rows.map(key_of), rows.map(parent_of)))
+  }
 
   salvage.whole(salvage_parent_rows(rows, key_of, parent_of))
 }
@@ -63,6 +72,7 @@ pub fn salvage_parent_rows<Row, K: Key + Copy>(
   from rows
   claim terminates
   claim result.is_accounted_for(rows.size)
+  claim result.follows(rows, rules.links_by_key(rows.map(key_of), rows.map(parent_of)))
 
   salvage.of_rows(rows, linking.by_parent_key(rows.map(key_of), rows.map(parent_of)))
 }
@@ -77,6 +87,9 @@ pub fn from_depth_rows<Row, K: Key + Copy>(
 ) -> Outline<Row> fails Faulty {
   from rows
   claim if succeeds { result.entries.size == rows.size }
+  claim if succeeds {
+    result.follows(rows, rules.links_by_depth_and_key(rows.map(depth_of), rows.map(key_of)))
+  }
 
   salvage.whole(salvage_depth_rows(rows, key_of, depth_of))
 }
@@ -90,6 +103,7 @@ pub fn salvage_depth_rows<Row, K: Key + Copy>(
   from rows
   claim terminates
   claim result.is_accounted_for(rows.size)
+  claim result.follows(rows, rules.links_by_depth_and_key(rows.map(depth_of), rows.map(key_of)))
 
   salvage.of_rows(rows, linking.by_depth_with_keys(rows.map(depth_of), rows.map(key_of)))
 }
@@ -99,6 +113,9 @@ pub fn from_unkeyed_depth_rows<Row>(rows: [Row], depth_of: fn(Row) -> Int) -> Ou
     fails Faulty {
   from rows
   claim if succeeds { result.entries.size == rows.size }
+  claim if succeeds {
+    result.follows(rows, rules.links_by_depth(rows.map(depth_of)))
+  }
 
   salvage.whole(salvage_unkeyed_depth_rows(rows, depth_of))
 }
@@ -108,6 +125,7 @@ pub fn salvage_unkeyed_depth_rows<Row>(rows: [Row], depth_of: fn(Row) -> Int) ->
   from rows
   claim terminates
   claim result.is_accounted_for(rows.size)
+  claim result.follows(rows, rules.links_by_depth(rows.map(depth_of)))
 
   salvage.of_rows(rows, linking.by_depth(rows.map(depth_of)))
 }
@@ -119,6 +137,7 @@ pub fn from_path_rows<Row, K: Key + Copy>(rows: [Row], path_of: fn(Row) -> List<
     fails Faulty {
   from rows
   claim if succeeds { result.entries.size == rows.size }
+  claim if succeeds { result.follows(rows, rules.links_by_path(rows.map(path_of))) }
 
   salvage.whole(salvage_path_rows(rows, path_of))
 }
@@ -131,6 +150,7 @@ pub fn salvage_path_rows<Row, K: Key + Copy>(
   from rows
   claim terminates
   claim result.is_accounted_for(rows.size)
+  claim result.follows(rows, rules.links_by_path(rows.map(path_of)))
 
   salvage.of_rows(rows, linking.by_path(rows.map(path_of)))
 }
