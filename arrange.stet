@@ -306,6 +306,10 @@ pub spec fn is_on_loop(links: [Link], row: Int) -> Bool {
   any rows: List<Size> { is_loop(links, rows) and rows.has(row) }
 }
 
+pub spec fn has_no_loop(links: [Link]) -> Bool {
+  every rows: List<Size> { not is_loop(links, rows) }
+}
+
 // Whether the first of these rows is the earliest, and none is listed twice.
 pub spec fn is_from_earliest(rows: [Size]) -> Bool {
   rows.all_distinct(row => row) and every row in rows { rows[0] <= row }

@@ -28,12 +28,26 @@ pub fn Fault.rows(self) -> List<Size> {
 }
 
 pub fn in_order(take faults: List<Fault>) -> List<Fault> {
+  claim is_permutation(result, old faults) and are_in_order(result)
+
   faults.sort_by_int(fault => fault.first_row())
   faults
 }
 
 fn Fault.first_row(self) -> Size {
   match self {
+    :orphan(row) | :skipped_depth(row, _) | :negative_depth(row) | :empty_path(row) => row
+    :duplicate(rows) | :parent_loop(rows) => rows[0]
+  }
+}
+
+// Whether the faults are ordered by the first row that each names.
+pub spec fn are_in_order(faults: [Fault]) -> Bool {
+  every at in 1..faults.size { first_named(faults[at - 1]) <= first_named(faults[at]) }
+}
+
+spec fn first_named(fault: Fault) -> Int {
+  match fault {
     :orphan(row) | :skipped_depth(row, _) | :negative_depth(row) | :empty_path(row) => row
     :duplicate(rows) | :parent_loop(rows) => rows[0]
   }

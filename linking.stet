@@ -1,6 +1,6 @@
 // Works out each row's parent, and the faults that keep rows from having one.
 
-import ./arrange { Link, parents_exist }
+import ./arrange { Link, has_no_loop, parents_exist }
 import ./faults { Fault }
 import ./key_index { is_first_row, share_a_key }
 import ./rules { is_above, is_depth_fault, is_duplicate_fault, is_missing, reports_duplicates }
@@ -103,6 +103,7 @@ pub fn by_parent_key<K: Key + Copy>(keys: [K], parent_keys: [K?]) -> Linked {
 pub fn by_depth(depths: [Int]) -> Linked {
   claim result.links.size == depths.size
   claim result.links == rules.links_by_depth(depths)
+  claim has_no_loop(result.links)
   claim every row, link in result.links { fits_depth(link, depths, row) }
   claim every row, link in result.links {
     if link is :detached {
@@ -145,6 +146,7 @@ pub fn by_depth(depths: [Int]) -> Linked {
     ancestors.push(row)
   }
 
+  proof arrange.ranks_rule_out_loops(linked.links, depths)
   linked
 }
 
@@ -152,6 +154,7 @@ pub fn by_depth_with_keys<K: Key + Copy>(depths: [Int], keys: [K]) -> Linked {
   require keys.size == depths.size
   claim result.links.size == depths.size
   claim result.links == rules.links_by_depth_and_key(depths, keys)
+  claim has_no_loop(result.links)
   claim reports_duplicates(result.faults, keys)
   claim every fault in by_depth(depths).faults { result.faults.has(fault) }
   claim every fault in result.faults {
@@ -161,6 +164,7 @@ pub fn by_depth_with_keys<K: Key + Copy>(depths: [Int], keys: [K]) -> Linked {
 
   var linked = by_depth(depths)
   linked.add_duplicates(key_index.of(keys).duplicates.values())
+  proof arrange.ranks_rule_out_loops(linked.links, depths)
   linked
 }
 
@@ -168,6 +172,7 @@ pub fn by_depth_with_keys<K: Key + Copy>(depths: [Int], keys: [K]) -> Linked {
 pub fn by_path<K: Key + Copy>(paths: [List<K>]) -> Linked {
   claim result.links.size == paths.size
   claim result.links == rules.links_by_path(paths)
+  claim has_no_loop(result.links)
   claim reports_duplicates(result.faults, paths)
   claim every row, path in paths {
     if path.is_empty() { result.faults.has(:empty_path(row)) }
@@ -184,6 +189,7 @@ pub fn by_path<K: Key + Copy>(paths: [List<K>]) -> Linked {
     if path.is_empty() { linked.detach(row, :empty_path(row)) }
   }
 
+  proof arrange.ranks_rule_out_loops(linked.links, paths.map(path => path.size))
   linked
 }
 

@@ -2,8 +2,10 @@
 // on reading rows are written in these terms. None of this runs, and it calls none of the code that
 // it judges.
 
-import ./arrange { Link }
-import ./faults { Fault }
+part proofs/rules
+
+import ./arrange { Link, is_from_earliest, is_loop, is_on_loop }
+import ./faults { Fault, are_in_order }
 import ./key_index { is_first_row, share_a_key }
 
 // Rows with parent keys.
@@ -16,6 +18,57 @@ pub spec fn links_by_key<K: Equal + Exact>(keys: [K], parent_keys: [K?]) -> [Lin
     if not is_first_row(keys, row) { return Link.detached }
     if parent_keys[row] is some(key) { link_to(keys.find(key)) } else { Link.root }
   })
+}
+
+// Whether there's no duplicate, no orphan and no loop.
+pub spec fn are_sound_by_key<K: Equal + Exact>(keys: [K], parent_keys: [K?]) -> Bool {
+  parent_keys.size == keys.size and every row in 0..keys.size {
+    is_first_row(keys, row)
+      and not is_missing(keys, parent_keys[row])
+      and not is_on_loop(links_by_key(keys, parent_keys), row)
+  }
+}
+
+// Whether the report is in order, each fault in it is real, and it has every fault.
+pub spec fn is_report_by_key<K: Equal + Exact>(
+  faults: [Fault],
+  keys: [K],
+  parent_keys: [K?],
+) -> Bool {
+  require parent_keys.size == keys.size
+  claim if result { faults.is_empty() == are_sound_by_key(keys, parent_keys) } by {
+    if faults.first() is some(fault) { fault_is_unsound(fault, keys, parent_keys) }
+  }
+
+  are_in_order(faults)
+    and (every fault in faults { is_key_fault(fault, keys, parent_keys) })
+    and reports_duplicates(faults, keys)
+    and reports_loops(faults, links_by_key(keys, parent_keys))
+    and every row in 0..keys.size {
+      if is_missing(keys, parent_keys[row]) { reports_orphan(faults, row) }
+    }
+}
+
+spec fn is_key_fault<K: Equal + Exact>(fault: Fault, keys: [K], parent_keys: [K?]) -> Bool {
+  require parent_keys.size == keys.size
+
+  match fault {
+    :orphan(row) => row < keys.size and is_missing(keys, parent_keys[row])
+    :parent_loop(_) => is_loop_fault(fault, links_by_key(keys, parent_keys))
+    else => is_duplicate_fault(fault, keys)
+  }
+}
+
+pub spec fn is_loop_fault(fault: Fault, links: [Link]) -> Bool {
+  fault is :parent_loop(rows) and is_loop(links, rows) and is_from_earliest(rows)
+}
+
+pub spec fn reports_loops(faults: [Fault], links: [Link]) -> Bool {
+  every row in 0..links.size {
+    if is_on_loop(links, row) {
+      any fault in faults { fault is :parent_loop(rows) and rows.has(row) }
+    }
+  }
 }
 
 pub spec fn is_missing<K: Equal + Exact>(keys: [K], parent_key: K?) -> Bool {
@@ -35,6 +88,44 @@ pub spec fn links_by_depth_and_key<K: Equal + Exact>(depths: [Int], keys: [K]) -
   range_list(0, depths.size).map(row => {
     if is_first_row(keys, row) { links_by_depth(depths)[row] } else { Link.detached }
   })
+}
+
+pub spec fn are_sound_by_depth(depths: [Int]) -> Bool {
+  every row in 0..depths.size { not has_bad_depth(depths, row) }
+}
+
+pub spec fn is_report_by_depth(faults: [Fault], depths: [Int]) -> Bool {
+  are_in_order(faults) and reports_bad_depths(faults, depths) and every fault in faults {
+    any row in 0..depths.size { is_depth_fault(fault, depths, row) }
+  }
+}
+
+pub spec fn is_report_by_depth_and_key<K: Equal + Exact>(
+  faults: [Fault],
+  depths: [Int],
+  keys: [K],
+) -> Bool {
+  claim if result {
+    faults.is_empty() == (are_sound_by_depth(depths) and are_unique(keys))
+  } by {
+    if faults.first() is some(fault) { duplicate_is_unsound(fault, keys) }
+  }
+
+  are_in_order(faults)
+    and reports_bad_depths(faults, depths)
+    and reports_duplicates(faults, keys)
+    and every fault in faults {
+      is_duplicate_fault(fault, keys)
+        or any row in 0..depths.size { is_depth_fault(fault, depths, row) }
+    }
+}
+
+spec fn reports_bad_depths(faults: [Fault], depths: [Int]) -> Bool {
+  every row in 0..depths.size {
+    if has_bad_depth(depths, row) {
+      any fault in faults { is_depth_fault(fault, depths, row) }
+    }
+  }
 }
 
 // The nearest earlier row that's shallower than this one.
@@ -89,6 +180,28 @@ pub spec fn links_by_path<K: Equal + Exact>(paths: [List<K>]) -> [Link] {
   })
 }
 
+pub spec fn are_sound_by_path<K: Equal + Exact>(paths: [List<K>]) -> Bool {
+  every row, path in paths {
+    is_first_row(paths, row) and not path.is_empty() and not is_orphan_path(paths, path)
+  }
+}
+
+pub spec fn is_report_by_path<K: Equal + Exact>(faults: [Fault], paths: [List<K>]) -> Bool {
+  claim if result { faults.is_empty() == are_sound_by_path(paths) } by {
+    if faults.first() is some(fault) { duplicate_is_unsound(fault, paths) }
+  }
+
+  are_in_order(faults)
+    and (every fault in faults { is_path_fault(fault, paths) })
+    and reports_duplicates(faults, paths)
+    and every row, path in paths {
+      (if is_orphan_path(paths, path) { reports_orphan(faults, row) })
+        and if path.is_empty() {
+          any fault in faults { fault is :empty_path(at) and at == row }
+        }
+    }
+}
+
 pub spec fn is_orphan_path<K: Equal + Exact>(paths: [List<K>], path: [K]) -> Bool {
   path.size > 1 and every other in paths { other != path[..path.size - 1] }
 }
@@ -105,6 +218,14 @@ pub spec fn is_path_fault<K: Equal + Exact>(fault: Fault, paths: [List<K>]) -> B
 
 spec fn link_to(parent: Int?) -> Link {
   if parent is some(row) and Size.of(row) is some(found) { :child_of(found) } else { :detached }
+}
+
+pub spec fn are_unique<K: Equal + Exact>(keys: [K]) -> Bool {
+  every row in 0..keys.size { is_first_row(keys, row) }
+}
+
+spec fn reports_orphan(faults: [Fault], row: Int) -> Bool {
+  any fault in faults { fault is :orphan(at) and at == row }
 }
 
 pub spec fn reports_duplicates<K: Equal + Exact>(faults: [Fault], keys: [K]) -> Bool {

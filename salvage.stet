@@ -4,6 +4,7 @@ import ./arrange { Link, Place }
 import ./faults { Fault, Faulty }
 import ./linking { Linked }
 import ./outline { Outline }
+import ./rules
 
 // Each row is either in `sound` or in `left_out`.
 pub data Salvage<Row> {
@@ -22,17 +23,33 @@ pub fn of_rows<Row>(rows: [Row], linked: Linked) -> Salvage<Row> {
   claim result.follows(rows, linked.links)
   claim if result.left_out.is_empty() { result.sound.follows(rows, linked.links) }
   claim every fault in linked.faults { result.faults.has(fault) }
+  claim every fault in result.faults {
+    linked.faults.has(fault) or rules.is_loop_fault(fault, linked.links)
+  }
+
+  claim rules.reports_loops(result.faults, linked.links)
+  claim faults.are_in_order(result.faults)
 
   places = arrange.reading_order(linked.links)
   left_out = arrange.left_out(rows.size, places)
+  prove every row in 0..rows.size {
+    if arrange.is_on_loop(linked.links, row) { left_out.has(row) }
+  } by {
+    arrange.loop_has_no_place(linked.links, places, row)
+  }
+
   var found = copy linked.faults
-  for each in arrange.loops(linked.links, left_out) { found.push(:parent_loop(each)) }
+  loops = arrange.loops(linked.links, left_out)
+  for each in loops { found.push(:parent_loop(each)) }
+  prove every each in loops { found.has(:parent_loop(each)) }
+  prove rules.reports_loops(found, linked.links)
   Salvage { sound: outline.of_places(rows, places), faults: faults.in_order(found), left_out }
 }
 
 // Returns the outline of all the rows, or fails if there was any fault.
 pub fn whole<Row>(take salvage: Salvage<Row>) -> Outline<Row> fails Faulty {
   claim succeeds == (old salvage).faults.is_empty()
+  claim if fails Faulty { faults: found } { found == (old salvage).faults }
 
   if not salvage.faults.is_empty() { fail Faulty { faults: salvage.faults } }
   salvage.sound

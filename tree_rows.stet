@@ -55,10 +55,12 @@ pub fn from_parent_rows<Row, K: Key + Copy>(
   parent_of: fn(Row) -> K?,
 ) -> Outline<Row> fails Faulty {
   from rows
+  spec keys = rows.map(key_of)
+  spec parent_keys = rows.map(parent_of)
+  claim succeeds == rules.are_sound_by_key(keys, parent_keys)
   claim if succeeds { result.entries.size == rows.size }
-  claim if succeeds {
-    result.follows(rows, rules.links_by_key(rows.map(key_of), rows.map(parent_of)))
-  }
+  claim if succeeds { result.follows(rows, rules.links_by_key(keys, parent_keys)) }
+  claim if fails Faulty { faults: found } { rules.is_report_by_key(found, keys, parent_keys) }
 
   salvage.whole(salvage_parent_rows(rows, key_of, parent_of))
 }
@@ -70,9 +72,13 @@ pub fn salvage_parent_rows<Row, K: Key + Copy>(
   parent_of: fn(Row) -> K?,
 ) -> Salvage<Row> {
   from rows
+  spec keys = rows.map(key_of)
+  spec parent_keys = rows.map(parent_of)
   claim terminates
   claim result.is_accounted_for(rows.size)
-  claim result.follows(rows, rules.links_by_key(rows.map(key_of), rows.map(parent_of)))
+  claim result.follows(rows, rules.links_by_key(keys, parent_keys))
+  claim rules.is_report_by_key(result.faults, keys, parent_keys)
+  claim result.faults.is_empty() == rules.are_sound_by_key(keys, parent_keys)
 
   salvage.of_rows(rows, linking.by_parent_key(rows.map(key_of), rows.map(parent_of)))
 }
@@ -86,10 +92,15 @@ pub fn from_depth_rows<Row, K: Key + Copy>(
   depth_of: fn(Row) -> Int,
 ) -> Outline<Row> fails Faulty {
   from rows
+  spec keys = rows.map(key_of)
+  spec depths = rows.map(depth_of)
+  claim succeeds == (rules.are_sound_by_depth(depths) and rules.are_unique(keys))
   claim if succeeds { result.entries.size == rows.size }
   claim if succeeds {
-    result.follows(rows, rules.links_by_depth_and_key(rows.map(depth_of), rows.map(key_of)))
+    result.follows(rows, rules.links_by_depth_and_key(depths, keys))
   }
+
+  claim if fails Faulty { faults: found } { rules.is_report_by_depth_and_key(found, depths, keys) }
 
   salvage.whole(salvage_depth_rows(rows, key_of, depth_of))
 }
@@ -101,9 +112,13 @@ pub fn salvage_depth_rows<Row, K: Key + Copy>(
   depth_of: fn(Row) -> Int,
 ) -> Salvage<Row> {
   from rows
+  spec keys = rows.map(key_of)
+  spec depths = rows.map(depth_of)
   claim terminates
   claim result.is_accounted_for(rows.size)
-  claim result.follows(rows, rules.links_by_depth_and_key(rows.map(depth_of), rows.map(key_of)))
+  claim result.follows(rows, rules.links_by_depth_and_key(depths, keys))
+  claim rules.is_report_by_depth_and_key(result.faults, depths, keys)
+  claim result.faults.is_empty() == (rules.are_sound_by_depth(depths) and rules.are_unique(keys))
 
   salvage.of_rows(rows, linking.by_depth_with_keys(rows.map(depth_of), rows.map(key_of)))
 }
@@ -112,10 +127,11 @@ pub fn salvage_depth_rows<Row, K: Key + Copy>(
 pub fn from_unkeyed_depth_rows<Row>(rows: [Row], depth_of: fn(Row) -> Int) -> Outline<Row>
     fails Faulty {
   from rows
+  spec depths = rows.map(depth_of)
+  claim succeeds == rules.are_sound_by_depth(depths)
   claim if succeeds { result.entries.size == rows.size }
-  claim if succeeds {
-    result.follows(rows, rules.links_by_depth(rows.map(depth_of)))
-  }
+  claim if succeeds { result.follows(rows, rules.links_by_depth(depths)) }
+  claim if fails Faulty { faults: found } { rules.is_report_by_depth(found, depths) }
 
   salvage.whole(salvage_unkeyed_depth_rows(rows, depth_of))
 }
@@ -123,9 +139,12 @@ pub fn from_unkeyed_depth_rows<Row>(rows: [Row], depth_of: fn(Row) -> Int) -> Ou
 // Like from_unkeyed_depth_rows, but returns the faults beside the rows that are sound.
 pub fn salvage_unkeyed_depth_rows<Row>(rows: [Row], depth_of: fn(Row) -> Int) -> Salvage<Row> {
   from rows
+  spec depths = rows.map(depth_of)
   claim terminates
   claim result.is_accounted_for(rows.size)
-  claim result.follows(rows, rules.links_by_depth(rows.map(depth_of)))
+  claim result.follows(rows, rules.links_by_depth(depths))
+  claim rules.is_report_by_depth(result.faults, depths)
+  claim result.faults.is_empty() == rules.are_sound_by_depth(depths)
 
   salvage.of_rows(rows, linking.by_depth(rows.map(depth_of)))
 }
@@ -136,8 +155,11 @@ pub fn salvage_unkeyed_depth_rows<Row>(rows: [Row], depth_of: fn(Row) -> Int) ->
 pub fn from_path_rows<Row, K: Key + Copy>(rows: [Row], path_of: fn(Row) -> List<K>) -> Outline<Row>
     fails Faulty {
   from rows
+  spec paths = rows.map(path_of)
+  claim succeeds == rules.are_sound_by_path(paths)
   claim if succeeds { result.entries.size == rows.size }
-  claim if succeeds { result.follows(rows, rules.links_by_path(rows.map(path_of))) }
+  claim if succeeds { result.follows(rows, rules.links_by_path(paths)) }
+  claim if fails Faulty { faults: found } { rules.is_report_by_path(found, paths) }
 
   salvage.whole(salvage_path_rows(rows, path_of))
 }
@@ -148,9 +170,12 @@ pub fn salvage_path_rows<Row, K: Key + Copy>(
   path_of: fn(Row) -> List<K>,
 ) -> Salvage<Row> {
   from rows
+  spec paths = rows.map(path_of)
   claim terminates
   claim result.is_accounted_for(rows.size)
-  claim result.follows(rows, rules.links_by_path(rows.map(path_of)))
+  claim result.follows(rows, rules.links_by_path(paths))
+  claim rules.is_report_by_path(result.faults, paths)
+  claim result.faults.is_empty() == rules.are_sound_by_path(paths)
 
   salvage.of_rows(rows, linking.by_path(rows.map(path_of)))
 }

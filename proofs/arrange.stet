@@ -76,3 +76,52 @@ proof fn shares_loop(links: [Link], trail: [Size], end: Size, at: Int, found: [S
     has_whole_loop(links, found, rows, end)
   }
 }
+
+// Each row's parent is placed before it, so a row on a loop never is.
+pub proof fn loop_has_no_place(links: [Link], places: [Place], row: Int) {
+  require is_under_parents(places, links), is_on_loop(links, row)
+  claim not is_placed(places, row)
+
+  prove every rows: List<Size> {
+    if is_loop(links, rows) and rows.has(row) { not is_placed(places, row) }
+  } by {
+    none_placed_before(links, places, rows, places.size)
+  }
+}
+
+proof fn none_placed_before(links: [Link], places: [Place], rows: [Size], end: Int) {
+  require is_under_parents(places, links), is_loop(links, rows), 0 <= end <= places.size
+  decreases end
+  claim every at in 0..end { not rows.has(places[at].row) }
+
+  if end > 0 {
+    none_placed_before(links, places, rows, end - 1)
+    if rows.has(places[end - 1].row) { parent_is_on_loop(links, rows, places[end - 1].row) }
+  }
+}
+
+// There's no loop if each row ranks above its parent.
+pub proof fn ranks_rule_out_loops(links: [Link], ranks: [Int]) {
+  require ranks.size == links.size
+  require every row, link in links {
+    if link is :child_of(parent) { parent < links.size and ranks[parent] < ranks[row] }
+  }
+
+  claim has_no_loop(links)
+
+  prove every rows: List<Size> { not is_loop(links, rows) } by {
+    if is_loop(links, rows) { ranks_fall(links, ranks, rows, rows.size - 1) }
+  }
+}
+
+proof fn ranks_fall(links: [Link], ranks: [Int], rows: [Size], at: Int) {
+  require ranks.size == links.size, is_loop(links, rows), 0 <= at < rows.size
+  require every row, link in links {
+    if link is :child_of(parent) { parent < links.size and ranks[parent] < ranks[row] }
+  }
+
+  decreases at
+  claim ranks[rows[at]] <= ranks[rows[0]]
+
+  if at > 0 { ranks_fall(links, ranks, rows, at - 1) }
+}
