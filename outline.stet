@@ -4,6 +4,7 @@
 import ./arrange { Link, Place }
 import ./faults { Faulty }
 import ./key_index
+import ./rules { row_above }
 
 // An item is a node of a tree, or a row. A root has depth 0.
 pub data Entry<Item> { item: read Item, depth: Size }
@@ -11,6 +12,7 @@ pub data Entry<Item> { item: read Item, depth: Size }
 // Each entry is followed by its descendants, and then by its next sibling. An Outline borrows its
 // items from the trees or rows that it was made from.
 pub type Outline<Item> { pub readonly entries: List<Entry<Item>> }
+  claim skips_no_depth(@entries)
 
 pub fn of_trees<Node>(roots: [Node], children_of: fn(Node) -> List<read Node>) -> Outline<Node> {
   var entries = List<Entry<Node>>(), pending = List<Entry<Node>>()
@@ -20,8 +22,19 @@ pub fn of_trees<Node>(roots: [Node], children_of: fn(Node) -> List<read Node>) -
   while pending.pop() is some(entry) {
     invariant every waiting in pending { waiting.depth <= entries.size }
 
+    // The deepest waiting nodes are on top, and none is deeper than a child of the last entry.
+    invariant skips_no_depth(entries)
+    invariant every at, waiting in pending {
+      waiting.depth <= deepest_next(entries)
+        and every below in 0..at { pending[below].depth <= waiting.depth }
+    }
+
     for child in reverse children_of(entry.item) {
       invariant every waiting in pending { waiting.depth <= entries.size + 1 }
+      invariant every at, waiting in pending {
+        waiting.depth <= entry.depth + 1
+          and every below in 0..at { pending[below].depth <= waiting.depth }
+      }
 
       pending.push(Entry { item: child, depth: entry.depth + 1 })
     }
@@ -35,6 +48,10 @@ pub fn of_trees<Node>(roots: [Node], children_of: fn(Node) -> List<read Node>) -
 pub fn of_places<Row>(rows: [Row], places: [Place]) -> Outline<Row> {
   from rows
   proved require every place in places { place.row < rows.size }
+  proved require every at, place in places {
+    place.depth <= if at == 0 { 0 } else { places[at - 1].depth + 1 }
+  }
+
   claim result.lists(rows, places)
 
   var entries = List<Entry<Row>>()
@@ -138,9 +155,19 @@ fn Outline.parents(self) -> List<Size?> {
     if parent is some(found) { found < at }
   }
 
+  claim every at, parent in result { parent == @parent_of(at) }
+
   var parents = List<Size?>(), ancestors = List<Size>()
   for at, entry in @entries {
     invariant parents.size == at and every ancestor in ancestors { ancestor < at }
+    invariant every earlier, parent in parents { parent == @parent_of(earlier) }
+
+    // `ancestors` is the last entry's path, from its root down to itself.
+    invariant ancestors.size == deepest_next(@entries[..at])
+    invariant every depth, ancestor in ancestors {
+      @entries[ancestor].depth == depth
+        and every later in ancestor + 1..at { @entries[later].depth > depth }
+    }
 
     ancestors.truncate(entry.depth)
     parents.push(ancestors.last())
@@ -151,6 +178,27 @@ fn Outline.parents(self) -> List<Size?> {
 }
 
 // The claims are written in these terms.
+
+// Whether it starts at a root, and goes down by at most one level at a time.
+spec fn skips_no_depth<Item>(entries: [Entry<Item>]) -> Bool {
+  every at, entry in entries {
+    entry.depth <= if at == 0 { 0 } else { entries[at - 1].depth + 1 }
+  }
+}
+
+// The depth of a child of the last entry.
+spec fn deepest_next<Item>(entries: [Entry<Item>]) -> Int {
+  if entries.is_empty() { 0 } else { entries[entries.size - 1].depth + 1 }
+}
+
+pub spec fn Outline.depths<Item>(self) -> [Int] { @entries.map(entry => Int(entry.depth)) }
+
+// An entry's parent is the nearest earlier one that's shallower.
+pub spec fn Outline.parent_of<Item>(self, at: Int) -> Int? {
+  require 0 <= at < @entries.size
+
+  row_above(@depths(), at)
+}
 
 // Whether each entry has the row and the depth of its place.
 pub spec fn Outline.lists<Row>(self, rows: [Row], places: [Place]) -> Bool {
