@@ -1,6 +1,7 @@
 // Finds rows by their keys, and the keys that several rows share.
 
 import ./faults { Fault, Faulty }
+import ./rules
 
 // The first row with each key, and the rows of each key that has several, by their first.
 pub data KeyIndex<K: Key> { first_rows: Map<K, Size>, duplicates: Map<Size, List<Size>> }
@@ -40,10 +41,20 @@ pub fn of<K: Key + Copy>(keys: [K]) -> KeyIndex<K> {
 
 pub fn refuse_duplicates<K: Key + Copy>(keys: [K]) fails Faulty {
   claim succeeds == every row in 0..keys.size { is_first_row(keys, row) }
+  claim if fails Faulty { faults: report } { rules.is_report_of_duplicates(report, keys) }
 
   duplicates = of(keys).duplicates
   if not duplicates.is_empty() {
-    fail Faulty { faults: faults.in_order(duplicates.map((_, rows) => Fault.duplicate(rows))) }
+    prove every _, rows in duplicates {
+      rows.size > 1 and rows[1] < keys.size and not is_first_row(keys, rows[1])
+    }
+
+    var found = List<Fault>()
+    for _, rows in duplicates { found.push(:duplicate(rows)) }
+    prove every _, rows in duplicates { found.has(:duplicate(rows)) }
+    prove rules.reports_duplicates(found, keys)
+    prove every fault in found { rules.is_duplicate_fault(fault, keys) }
+    fail Faulty { faults: faults.in_order(found) }
   }
 }
 

@@ -1,6 +1,8 @@
 // The form that every conversion passes through: a forest's items in reading order, each with its
 // depth. Nothing here recurses, so the depth of a tree costs memory and not stack.
 
+part proofs/outline
+
 import ./arrange { Link, Place }
 import ./faults { Faulty }
 import ./key_index
@@ -106,6 +108,12 @@ pub fn Outline.to_depth_rows<Item, Row, E>(
   self,
   make_row: fn(Item, Size) -> Row fails E,
 ) -> List<Row> fails E {
+  claim if succeeds {
+    result.size == @entries.size and every at, entry in @entries {
+      make_row(entry.item, entry.depth) returns row and identical(result[at], row)
+    }
+  }
+
   @entries.map(entry => make_row(entry.item, entry.depth))
 }
 
@@ -117,6 +125,15 @@ pub fn Outline.to_parent_rows<Item, K: Key + Copy, Row, E>(
   key_of: fn(Item) -> K,
   make_row: fn(Item, take K?) -> Row fails E,
 ) -> List<Row> fails E | Faulty {
+  spec all_keys = @keys(key_of)
+  claim (fails Faulty) == not rules.are_unique(all_keys)
+  claim if fails Faulty { faults } { rules.is_report_of_duplicates(faults, all_keys) }
+  claim if succeeds {
+    result.size == @entries.size and every at, entry in @entries {
+      make_row(entry.item, @parent_key(all_keys, at)) returns row and identical(result[at], row)
+    }
+  }
+
   keys = @entries.map(entry => key_of(entry.item))
   key_index.refuse_duplicates(keys)
   parents = @parents()
@@ -134,14 +151,37 @@ pub fn Outline.to_path_rows<Item, K: Key + Copy, Row, E>(
   key_of: fn(Item) -> K,
   make_row: fn(Item, take List<K>) -> Row fails E,
 ) -> List<Row> fails E | Faulty {
+  spec all_keys = @keys(key_of)
+  claim (fails Faulty) == not rules.are_unique(@with_parents(all_keys))
+  claim if fails Faulty { faults } {
+    rules.is_report_of_duplicates(faults, @with_parents(all_keys))
+  }
+
+  claim if succeeds {
+    result.size == @entries.size and every at, entry in @entries {
+      make_row(entry.item, @path_to(all_keys, at)) returns row and identical(result[at], row)
+    }
+  }
+
   keys = @entries.map(entry => key_of(entry.item))
   parents = @parents()
   key_index.refuse_duplicates(List.filled_by(keys.size, at => (parents[at], keys[at])))
 
   var rows = List<Row>(), path = List<K>()
   for at, entry in @entries {
+    invariant rows.size == at and every earlier in 0..at {
+      make_row(@entries[earlier].item, @path_to(keys, earlier)) returns row
+        and identical(rows[earlier], row)
+    }
+
+    invariant path == if at == 0 { [] } else { @path_to(keys, at - 1) }
+
     path.truncate(entry.depth)
     path.push(keys[at])
+    prove path == @path_to(keys, at) by {
+      if at > 0 { path_is_shared(self, keys, at, at - 1) }
+    }
+
     rows.push(make_row(entry.item, path))
   }
 
@@ -217,4 +257,30 @@ pub spec fn Outline.follows<Row>(self, rows: [Row], links: [Link]) -> Bool {
       and arrange.is_reading_order(places, links)
       and every row in 0..rows.size { arrange.is_placed(places, row) }
   }
+}
+
+pub spec fn Outline.keys<Item, K>(self, key_of: fn(Item) -> K) -> [K] {
+  @entries.map(entry => key_of(entry.item))
+}
+
+pub spec fn Outline.parent_key<Item, K: Exact>(self, keys: [K], at: Int) -> K? {
+  require 0 <= at < @entries.size and keys.size == @entries.size
+
+  if @parent_of(at) is some(parent) { keys[parent] } else { none }
+}
+
+// An entry's path is its parent's, and then its own key.
+pub spec fn Outline.path_to<Item, K: Exact>(self, keys: [K], at: Int) -> [K] {
+  require 0 <= at < @entries.size and keys.size == @entries.size
+  decreases at
+  claim 1 <= result.size <= at + 1
+
+  if @parent_of(at) is some(parent) { @path_to(keys, parent) + [keys[at]] } else { [keys[at]] }
+}
+
+// Pairs each key with its entry's parent, so two of these are equal if siblings share a key.
+pub spec fn Outline.with_parents<Item, K: Exact>(self, keys: [K]) -> [(Int?, K)] {
+  require keys.size == @entries.size
+
+  range_list(0, keys.size).map(at => (@parent_of(at), keys[at]))
 }

@@ -224,6 +224,12 @@ pub spec fn are_unique<K: Equal + Exact>(keys: [K]) -> Bool {
   every row in 0..keys.size { is_first_row(keys, row) }
 }
 
+pub spec fn is_report_of_duplicates<K: Equal + Exact>(faults: [Fault], keys: [K]) -> Bool {
+  are_in_order(faults)
+    and reports_duplicates(faults, keys)
+    and every fault in faults { is_duplicate_fault(fault, keys) }
+}
+
 spec fn reports_orphan(faults: [Fault], row: Int) -> Bool {
   any fault in faults { fault is :orphan(at) and at == row }
 }
