@@ -17,34 +17,60 @@ pub type Outline<Item> { pub readonly entries: List<Entry<Item>> }
   claim skips_no_depth(@entries)
 
 pub fn of_trees<Node>(roots: [Node], children_of: fn(Node) -> List<read Node>) -> Outline<Node> {
+  claim identical(result.under(none, result.items()), roots)
+  claim every at, entry in result.entries {
+    identical(result.under(at, result.items()), children_of(entry.item))
+  }
+
   var entries = List<Entry<Node>>(), pending = List<Entry<Node>>()
 
   // Siblings are pushed in reverse, so that the first is popped first.
   for root in reverse roots { pending.push(Entry { item: root, depth: 0 }) }
-  while pending.pop() is some(entry) {
-    invariant every waiting in pending { waiting.depth <= entries.size }
 
-    // The deepest waiting nodes are on top, and none is deeper than a child of the last entry.
+  // These pair each node with its parent's position, in reading order.
+  spec var walked = with_parent(none, roots[..0])
+  spec var waiting = with_parent(none, roots)
+  proof one_family(none, roots)
+  while pending.pop() is some(entry) {
+    invariant every each in pending { each.depth <= entries.size }
     invariant skips_no_depth(entries)
-    invariant every at, waiting in pending {
-      waiting.depth <= deepest_next(entries)
-        and every below in 0..at { pending[below].depth <= waiting.depth }
+    invariant are_walked(walked, entries)
+    invariant are_waiting(waiting, pending, entries)
+
+    // Each node that has been walked has all of its children, either walked or waiting.
+    invariant identical(family(none, walked + waiting), roots)
+    invariant every at, each in entries {
+      identical(family(at, walked + waiting), children_of(each.item))
     }
 
-    for child in reverse children_of(entry.item) {
-      invariant every waiting in pending { waiting.depth <= entries.size + 1 }
-      invariant every at, waiting in pending {
-        waiting.depth <= entry.depth + 1
-          and every below in 0..at { pending[below].depth <= waiting.depth }
+    spec others = pending
+    children = children_of(entry.item)
+    for rank, child in reverse children {
+      invariant every each in pending { each.depth <= entries.size + 1 }
+      invariant pending.size == others.size + children.size - rank
+      invariant every at, each in pending {
+        if at < others.size {
+          identical(each, others[at])
+        } else {
+          each.depth == entry.depth + 1
+            and identical(each.item, children[children.size - 1 - (at - others.size)])
+        }
       }
 
       pending.push(Entry { item: child, depth: entry.depth + 1 })
     }
 
+    spec family_before = walked + waiting
+    spec walked = walked + [waiting[0]]
+    prove identical(family_before, walked + waiting[1..])
+    proof adds_family(walked, waiting[1..], entries.size, children)
+    spec waiting = with_parent(entries.size, children) + waiting[1..]
     entries.push(entry)
   }
 
-  Outline { entries }
+  outline = Outline { entries }
+  prove identical(walked + waiting, outline.with_parents(outline.items()))
+  outline
 }
 
 pub fn of_places<Row>(rows: [Row], places: [Place]) -> Outline<Row> {
@@ -283,4 +309,17 @@ pub spec fn Outline.with_parents<Item, K: Exact>(self, keys: [K]) -> [(Int?, K)]
   require keys.size == @entries.size
 
   range_list(0, keys.size).map(at => (@parent_of(at), keys[at]))
+}
+
+pub spec fn Outline.items<Item>(self) -> [Item] { @entries.map(entry => entry.item) }
+
+// Given a value for each entry, returns those of the entries that have this parent, in order.
+pub spec fn Outline.under<Item, T: Exact>(self, parent: Int?, values: [T]) -> [T] {
+  require values.size == @entries.size
+
+  family(parent, @with_parents(values))
+}
+
+pub spec fn family<T: Exact>(parent: Int?, pairs: [(Int?, T)]) -> [T] {
+  pairs.filter(pair => pair.0 == parent).map(pair => pair.1)
 }

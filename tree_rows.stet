@@ -28,6 +28,11 @@ pub type Place = arrange.Place
 
 // Reads trees whose nodes keep their children in a list.
 pub fn from_trees<Node>(roots: [Node], children_of: fn(Node) -> [Node]) -> Outline<Node> {
+  claim identical(result.under(none, result.items()), roots)
+  claim every at, entry in result.entries {
+    identical(result.under(at, result.items()), children_of(entry.item))
+  }
+
   outline.of_trees(roots, node => borrow_each(children_of(node)))
 }
 
@@ -37,10 +42,17 @@ pub fn from_trees_by<Node>(
   roots: [Node],
   children_of: fn(Node) -> List<read Node>,
 ) -> Outline<Node> {
+  claim identical(result.under(none, result.items()), roots)
+  claim every at, entry in result.entries {
+    identical(result.under(at, result.items()), children_of(entry.item))
+  }
+
   outline.of_trees(roots, children_of)
 }
 
 fn borrow_each<Node>(nodes: [Node]) -> List<read Node> {
+  claim identical(result, nodes)
+
   var borrowed = List<read Node>()
   for node in nodes { borrowed.push(node) }
   borrowed
