@@ -4,7 +4,7 @@
 
 part proofs/rules
 
-import ./arrange { Link, is_from_earliest, is_loop, is_on_loop }
+import ./arrange { Link, Place, is_from_earliest, is_loop, is_on_loop }
 import ./faults { Fault, are_in_order }
 import ./key_index { is_first_row, share_a_key }
 

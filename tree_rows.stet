@@ -112,6 +112,12 @@ pub fn from_depth_rows<Row, K: Key + Copy>(
     result.follows(rows, rules.links_by_depth_and_key(depths, keys))
   }
 
+  claim if succeeds {
+    identical(result.items(), rows) and result.depths() == depths
+  } by {
+    outline.keeps_rows(result, rows, rules.links_by_depth_and_key(depths, keys), depths)
+  }
+
   claim if fails Faulty { faults: found } { rules.is_report_by_depth_and_key(found, depths, keys) }
 
   salvage.whole(salvage_depth_rows(rows, key_of, depth_of))
@@ -143,6 +149,12 @@ pub fn from_unkeyed_depth_rows<Row>(rows: [Row], depth_of: fn(Row) -> Int) -> Ou
   claim succeeds == rules.are_sound_by_depth(depths)
   claim if succeeds { result.entries.size == rows.size }
   claim if succeeds { result.follows(rows, rules.links_by_depth(depths)) }
+  claim if succeeds {
+    identical(result.items(), rows) and result.depths() == depths
+  } by {
+    outline.keeps_rows(result, rows, rules.links_by_depth(depths), depths)
+  }
+
   claim if fails Faulty { faults: found } { rules.is_report_by_depth(found, depths) }
 
   salvage.whole(salvage_unkeyed_depth_rows(rows, depth_of))

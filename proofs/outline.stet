@@ -396,3 +396,21 @@ proof fn built_are_family<Item, Node>(
     prove identical(pairs[..end], pairs[..end - 1] + [pairs[end - 1]])
   }
 }
+
+// Reading rows whose links are those of sound depths leaves them in order, at those depths.
+pub proof fn keeps_rows<Row>(outline: Outline<Row>, rows: [Row], links: [Link], depths: [Int]) {
+  require rules.are_sound_by_depth(depths),
+    depths.size == rows.size,
+    outline.entries.size == rows.size
+  require outline.follows(rows, links), links == rules.links_by_depth(depths)
+  claim identical(outline.items(), rows) and outline.depths() == depths
+
+  prove every places: List<Place> {
+    if outline.lists(rows, places)
+        and arrange.is_reading_order(places, rules.links_by_depth(depths)) {
+      identical(outline.items(), rows) and outline.depths() == depths
+    }
+  } by {
+    rules.stay_in_order(depths, places, depths.size)
+  }
+}
