@@ -1,10 +1,10 @@
 // Finds rows by their keys, and the keys that several rows share.
 
-import ./faults { Fault, Faulty }
+import ./faults { Fault, Faulty, Rows }
 import ./rules
 
 // The first row with each key, and the rows of each key that has several, by their first.
-pub data KeyIndex<K: Key> { first_rows: Map<K, Size>, duplicates: Map<Size, List<Size>> }
+pub data KeyIndex<K: Key> { first_rows: Map<K, Size>, duplicates: Map<Size, Rows> }
 
 pub fn of<K: Key + Copy>(keys: [K]) -> KeyIndex<K> {
   claim every key, first in result.first_rows { is_first_row(keys, first) and keys[first] == key }
@@ -15,7 +15,7 @@ pub fn of<K: Key + Copy>(keys: [K]) -> KeyIndex<K> {
       or (result.duplicates.get(result.first_rows[key]) is some(rows) and rows.has(row))
   }
 
-  var first_rows = Map<K, Size>(), duplicates = Map<Size, List<Size>>()
+  var first_rows = Map<K, Size>(), duplicates = Map<Size, Rows>()
   first_rows.reserve(keys.size)
   for row, key in keys {
     invariant every known, first in first_rows {

@@ -1,7 +1,7 @@
 // Works out each row's parent, and the faults that keep rows from having one.
 
 import ./arrange { Link, has_no_loop, parents_exist }
-import ./faults { Fault }
+import ./faults { Fault, Rows }
 import ./key_index { is_first_row, share_a_key }
 import ./rules { is_above, is_depth_fault, is_duplicate_fault, is_missing, reports_duplicates }
 
@@ -24,7 +24,7 @@ fn Linked.detach(edit self, row: Size, take fault: Fault) {
 }
 
 // Reports each group of duplicates, and detaches all of its rows but the first.
-fn Linked.add_duplicates(edit self, duplicates: [List<Size>]) {
+fn Linked.add_duplicates(edit self, duplicates: [Rows]) {
   proved require every rows in duplicates {
     rows.size >= 2 and every row in rows { row < @links.size }
   }

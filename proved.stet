@@ -1,10 +1,93 @@
 // This file is only here for its proofs, and the package's users can't import it.
-//
+
+part proofs/round_trips
+
+import ./arrange
+import ./key_index { is_first_row }
+import ./outline as outlines { families_join, family, is_below_parent, keeps_rows, no_family }
+import ./rules { are_unique }
+import ./tree_rows { Faulty, Outline }
+
+// The package's first promise is that trees with unique keys come back the same, in all three
+// forms. Each `by_` function makes the calls that a user would.
+
+pub data Tree { key: Text, value: Int, children: List<Tree> }
+
+// `place` is a parent's key, a depth or a path.
+data Row<Place> { key: Text, value: Int, place: Place }
+
+fn row_of<Place>(tree: Tree, take place: Place) -> Row<Place> {
+  Row { key: tree.key, value: tree.value, place }
+}
+
+fn tree_of<Place>(row: Row<Place>, take children: List<Tree>) -> Tree {
+  Tree { key: row.key, value: row.value, children }
+}
+
+pub fn by_depths(roots: [Tree]) -> List<Tree> fails Faulty {
+  claim succeeds == are_unique(all_keys(roots))
+  claim if succeeds { result == roots }
+
+  outline = tree_rows.from_trees(roots, tree => tree.children)
+  proof has_all_keys(outline, roots)
+  rows = outline.to_depth_rows((tree, depth) => row_of(tree, Int(depth)))
+  prove rows.map(row => row.key) == all_keys(roots)
+  prove rows.map(row => row.place) == outline.depths()
+  proof has_sound_depths(outline)
+  back = tree_rows.from_depth_rows(rows, row => row.key, row => row.place)
+  trees: List<Tree> = back.to_trees(tree_of)
+  proof builds_the_same(outline, roots, back, trees)
+  trees
+}
+
+pub fn by_parent_keys(roots: [Tree]) -> List<Tree> fails Faulty {
+  claim succeeds == are_unique(all_keys(roots))
+  claim if succeeds { result == roots }
+
+  outline = tree_rows.from_trees(roots, tree => tree.children)
+  proof has_all_keys(outline, roots)
+  prove outline.keys(tree => tree.key) == all_keys(roots)
+  rows = outline.to_parent_rows(tree => tree.key, (tree, parent) => row_of(tree, parent))
+  spec keys = rows.map(row => row.key)
+  spec parent_keys = rows.map(row => row.place)
+  prove keys == all_keys(roots)
+  proof has_key_links(outline, keys, parent_keys)
+  back = tree_rows.from_parent_rows(rows, row => row.key, row => row.place)
+  proof keeps_rows(back, rows, rules.links_by_key(keys, parent_keys), outline.depths())
+  trees: List<Tree> = back.to_trees(tree_of)
+  proof builds_the_same(outline, roots, back, trees)
+  trees
+}
+
+// Here only siblings need different keys, so it may succeed with repeated ones too.
+pub fn by_paths(roots: [Tree]) -> List<Tree> fails Faulty {
+  claim if are_unique(all_keys(roots)) { succeeds }
+  claim if succeeds { result == roots }
+
+  outline = tree_rows.from_trees(roots, tree => tree.children)
+  proof has_all_keys(outline, roots)
+  spec keys = outline.keys(tree => tree.key)
+  prove keys == all_keys(roots)
+  prove if are_unique(keys) { are_unique(outline.with_parents(keys)) }
+  rows = outline.to_path_rows(tree => tree.key, (tree, path) => row_of(tree, path))
+  spec paths = rows.map(row => row.place)
+  proof has_path_links(outline, keys, paths)
+  back = tree_rows.from_path_rows(rows, row => row.place)
+  proof keeps_rows(back, rows, rules.links_by_path(paths), outline.depths())
+  trees: List<Tree> = back.to_trees(tree_of)
+  proof builds_the_same(outline, roots, back, trees)
+  trees
+}
+
+pub spec fn all_keys(trees: [Tree]) -> [Text] { trees.flat_map(tree => keys_of(tree)) }
+
+spec fn keys_of(tree: Tree) -> [Text] {
+  [tree.key] + tree.children.flat_map(child => keys_of(child))
+}
+
 // A generic function is only proved for the types and closures that the package gives it. These
 // calls pass on whatever functions they're given, so each public call is proved for all of those,
 // and for text keys.
-
-import ./tree_rows { Faulty, Outline }
 
 pub data Record { id: Int, text: Text }
 pub data Rejected { id: Int }

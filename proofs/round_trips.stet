@@ -1,0 +1,279 @@
+// Lemmas for the round trips.
+
+part of proved
+
+spec fn is_outline_of(outline: Outline<Tree>, roots: [Tree]) -> Bool {
+  outline.under(none, outline.items()) == roots and every at, entry in outline.entries {
+    outline.under(at, outline.items()) == entry.item.children
+  }
+}
+
+spec fn keys_in(outline: Outline<Tree>) -> [Text] { outline.entries.map(entry => entry.item.key) }
+
+proof fn has_all_keys(outline: Outline<Tree>, roots: [Tree]) {
+  require is_outline_of(outline, roots)
+  claim keys_in(outline) == all_keys(roots)
+
+  prove every at, entry in outline.entries {
+    (outline.parent_of(at) is none) == (entry.depth == 0)
+  } by {
+    is_below_parent(outline, at)
+  }
+
+  has_keys_between(outline, roots, none, 0, 0, outline.entries.size)
+}
+
+// The entries from `first` to `end` are whole trees, whose roots have this parent and this depth.
+proof fn has_keys_between(
+  outline: Outline<Tree>,
+  roots: [Tree],
+  parent: Int?,
+  depth: Int,
+  first: Int,
+  end: Int,
+) {
+  spec entries = outline.entries
+  spec pairs = outline.with_parents(outline.items())
+
+  require is_outline_of(outline, roots), 0 <= first <= end <= entries.size
+  require first == end or entries[first].depth == depth
+  require end == entries.size or entries[end].depth <= depth
+  require every at in first..end {
+    entries[at].depth >= depth and (outline.parent_of(at) == parent) == (entries[at].depth == depth)
+  }
+
+  decreases end - first
+
+  claim keys_in(outline)[first..end] == all_keys(family(parent, pairs[first..end]))
+
+  if first < end {
+    next = subtree_end(outline, first, first + 1)
+    prove next <= end
+    has_children_before(outline, outline.items(), first, next)
+    has_keys_between(outline, roots, first, depth + 1, first + 1, next)
+    has_keys_between(outline, roots, parent, depth, next, end)
+
+    tree = entries[first].item
+    prove pairs[first..end] == [pairs[first]] + (pairs[first + 1..next] + pairs[next..end])
+    families_join(parent, [pairs[first]], pairs[first + 1..next] + pairs[next..end])
+    families_join(parent, pairs[first + 1..next], pairs[next..end])
+    no_family(parent, pairs[first + 1..next])
+    prove family(parent, pairs[first..end]) == [tree] + family(parent, pairs[next..end])
+    prove keys_in(outline)[first..next] == keys_of(tree)
+    prove keys_in(outline)[first..end]
+      == keys_in(outline)[first..next] + keys_in(outline)[next..end]
+  }
+}
+
+// The first position from `start` on that isn't deeper than the entry `top`.
+spec fn subtree_end(outline: Outline<Tree>, top: Int, start: Int) -> Int {
+  require 0 <= top < start <= outline.entries.size
+  decreases outline.entries.size - start
+
+  spec depth = outline.entries[top].depth
+  claim start <= result <= outline.entries.size
+  claim result == outline.entries.size or outline.entries[result].depth <= depth
+  claim every at in start..result { outline.entries[at].depth > depth }
+
+  if start == outline.entries.size or outline.entries[start].depth <= outline.entries[top].depth {
+    return start
+  }
+
+  subtree_end(outline, top, start + 1)
+}
+
+proof fn has_children_before(outline: Outline<Tree>, values: [Tree], top: Int, end: Int) {
+  spec entries = outline.entries
+  spec pairs = outline.with_parents(values)
+
+  require 0 <= top < end <= entries.size, values.size == entries.size
+  require end == entries.size or entries[end].depth <= entries[top].depth
+  require every at in top + 1..end { entries[at].depth > entries[top].depth }
+
+  claim every at in top + 1..end {
+    (outline.parent_of(at) == top) == (entries[at].depth == entries[top].depth + 1)
+  } by {
+    is_below_parent(outline, at)
+  }
+
+  claim outline.under(top, values) == family(top, pairs[top + 1..end])
+
+  prove pairs == pairs[..top + 1] + (pairs[top + 1..end] + pairs[end..])
+  families_join(top, pairs[..top + 1], pairs[top + 1..end] + pairs[end..])
+  families_join(top, pairs[top + 1..end], pairs[end..])
+  prove every pair in pairs[..top + 1] { pair.0 != top }
+  prove every at in end..entries.size { outline.parent_of(at) != top }
+  no_family(top, pairs[..top + 1])
+  no_family(top, pairs[end..])
+}
+
+proof fn has_sound_depths(outline: Outline<Tree>) {
+  claim every at in 0..outline.entries.size { not rules.has_bad_depth(outline.depths(), at) } by {
+    is_below_parent(outline, at)
+  }
+}
+
+// Whether `back` has a row for each node of `outline`, in the same order and at the same depth.
+spec fn has_rows_of<Place>(back: Outline<Row<Place>>, outline: Outline<Tree>) -> Bool {
+  back.entries.size == outline.entries.size
+    and back.depths() == outline.depths()
+    and every at, entry in outline.entries {
+      back.entries[at].item.key == entry.item.key
+        and back.entries[at].item.value == entry.item.value
+    }
+}
+
+spec fn are_built<Place>(back: Outline<Row<Place>>, nodes: [Tree]) -> Bool {
+  nodes.size == back.entries.size and every at, entry in back.entries {
+    nodes[at].key == entry.item.key
+      and nodes[at].value == entry.item.value
+      and nodes[at].children == back.under(at, nodes)
+  }
+}
+
+proof fn builds_the_same<Place>(
+  outline: Outline<Tree>,
+  roots: [Tree],
+  back: Outline<Row<Place>>,
+  trees: [Tree],
+) {
+  require is_outline_of(outline, roots), has_rows_of(back, outline)
+  require any nodes: List<Tree> { are_built(back, nodes) and trees == back.under(none, nodes) }
+  claim trees == roots
+
+  prove every nodes: List<Tree> {
+    if are_built(back, nodes) and trees == back.under(none, nodes) { trees == roots }
+  } by {
+    are_the_same_from(outline, roots, back, nodes, 0)
+    has_same_family(outline, back, nodes, none)
+  }
+}
+
+// An entry's children come after it, so this works back from the last one.
+proof fn are_the_same_from<Place>(
+  outline: Outline<Tree>,
+  roots: [Tree],
+  back: Outline<Row<Place>>,
+  nodes: [Tree],
+  first: Int,
+) {
+  require is_outline_of(outline, roots), has_rows_of(back, outline), are_built(back, nodes)
+  require 0 <= first <= nodes.size
+  decreases nodes.size - first
+  claim every at in first..nodes.size { nodes[at] == outline.entries[at].item }
+
+  if first < nodes.size {
+    are_the_same_from(outline, roots, back, nodes, first + 1)
+    has_same_family(outline, back, nodes, first)
+    prove nodes[first].children == outline.entries[first].item.children
+  }
+}
+
+proof fn has_same_family<Place>(
+  outline: Outline<Tree>,
+  back: Outline<Row<Place>>,
+  nodes: [Tree],
+  parent: Int?,
+) {
+  spec first = (parent else -1) + 1
+
+  require has_rows_of(back, outline), nodes.size == outline.entries.size, 0 <= first <= nodes.size
+  require every at in first..nodes.size { nodes[at] == outline.entries[at].item }
+
+  claim back.under(parent, nodes) == outline.under(parent, outline.items())
+
+  ours = outline.with_parents(outline.items())
+  theirs = back.with_parents(nodes)
+  prove ours[first..] == theirs[first..]
+  prove ours == ours[..first] + ours[first..] and theirs == theirs[..first] + theirs[first..]
+  families_join(parent, ours[..first], ours[first..])
+  families_join(parent, theirs[..first], theirs[first..])
+  prove every at in 0..first { ours[at].0 != parent and theirs[at].0 != parent }
+  no_family(parent, ours[..first])
+  no_family(parent, theirs[..first])
+}
+
+// Rows with these keys are sound, and are linked just as the outline's entries are.
+proof fn has_key_links(outline: Outline<Tree>, keys: [Text], parent_keys: [Text?]) {
+  require keys.size == outline.entries.size, parent_keys.size == keys.size, are_unique(keys)
+  require every at in 0..keys.size { parent_keys[at] == outline.parent_key(keys, at) }
+
+  spec depths = outline.depths()
+  spec links = rules.links_by_key(keys, parent_keys)
+  claim rules.are_sound_by_depth(depths) and links == rules.links_by_depth(depths)
+  claim rules.are_sound_by_key(keys, parent_keys)
+
+  has_sound_depths(outline)
+  prove every at in 0..keys.size {
+    links[at] == rules.links_by_depth(depths)[at] and not rules.is_missing(keys, parent_keys[at])
+  } by {
+    rules.has_depth_link(depths, at)
+    if outline.parent_of(at) is some(parent) {
+      prove is_first_row(keys, parent)
+      prove keys.find(keys[parent]) == parent
+    }
+  }
+
+  prove every at, link in links {
+    if link is :child_of(parent) { parent < links.size and depths[parent] < depths[at] }
+  } by {
+    rules.has_depth_link(depths, at)
+  }
+
+  arrange.ranks_rule_out_loops(links, depths)
+  prove every at in 0..keys.size { not arrange.is_on_loop(links, at) } by {
+    unfold arrange.is_on_loop(links, at)
+  }
+}
+
+proof fn has_path_links(outline: Outline<Tree>, keys: [Text], paths: [List<Text>]) {
+  require keys.size == outline.entries.size, paths.size == keys.size
+  require are_unique(outline.with_parents(keys))
+  require every at in 0..keys.size { paths[at] == outline.path_to(keys, at) }
+
+  spec depths = outline.depths()
+  spec links = rules.links_by_path(paths)
+  claim rules.are_sound_by_depth(depths) and links == rules.links_by_depth(depths)
+  claim rules.are_sound_by_path(paths)
+
+  has_sound_depths(outline)
+  prove every at in 0..paths.size {
+    every earlier in 0..at { paths[earlier] != paths[at] }
+  } by {
+    paths_differ(outline, keys, earlier, at)
+  }
+
+  prove every at in 0..keys.size {
+    links[at] == rules.links_by_depth(depths)[at] and not rules.is_orphan_path(paths, paths[at])
+  } by {
+    rules.has_depth_link(depths, at)
+    prove is_first_row(paths, at)
+    if outline.parent_of(at) is some(parent) {
+      prove paths[at].size > 1 and paths[at][..paths[at].size - 1] == paths[parent]
+      prove paths.find(paths[parent]) == parent
+    } else {
+      prove paths[at].size == 1
+    }
+  }
+}
+
+// Two entries with one path would have one key, and parents with one path.
+proof fn paths_differ(outline: Outline<Tree>, keys: [Text], one: Int, other: Int) {
+  require keys.size == outline.entries.size, are_unique(outline.with_parents(keys))
+  require 0 <= one < keys.size, 0 <= other < keys.size
+  require outline.path_to(keys, one) == outline.path_to(keys, other)
+  decreases one
+  claim one == other
+
+  path = outline.path_to(keys, one)
+  prove path[path.size - 1] == keys[one] and path[path.size - 1] == keys[other]
+  if outline.parent_of(one) is some(above) and outline.parent_of(other) is some(other_above) {
+    prove path[..path.size - 1] == outline.path_to(keys, above)
+    prove path[..path.size - 1] == outline.path_to(keys, other_above)
+    paths_differ(outline, keys, above, other_above)
+  }
+
+  pairs = outline.with_parents(keys)
+  prove pairs[one] == pairs[other]
+  prove is_first_row(pairs, one) and is_first_row(pairs, other)
+}
