@@ -183,6 +183,7 @@ pub fn Outline.to_depth_rows<Item, Row, E>(
   self,
   make_row: fn(Item, Size) -> Row fails E,
 ) -> List<Row> fails E {
+  claim terminates
   claim if succeeds {
     result.size == @entries.size and every at, entry in @entries {
       make_row(entry.item, entry.depth) returns row and identical(result[at], row)
@@ -201,6 +202,7 @@ pub fn Outline.to_parent_rows<Item, K: Key + Copy, Row, E>(
   make_row: fn(Item, take K?) -> Row fails E,
 ) -> List<Row> fails E | Faulty {
   spec all_keys = @keys(key_of)
+  claim terminates
   claim (fails Faulty) == not rules.are_unique(all_keys)
   claim if fails Faulty { faults } { rules.is_report_of_duplicates(faults, all_keys) }
   claim if succeeds {
@@ -227,6 +229,7 @@ pub fn Outline.to_path_rows<Item, K: Key + Copy, Row, E>(
   make_row: fn(Item, take List<K>) -> Row fails E,
 ) -> List<Row> fails E | Faulty {
   spec all_keys = @keys(key_of)
+  claim terminates
   claim (fails Faulty) == not rules.are_unique(@with_parents(all_keys))
   claim if fails Faulty { faults } {
     rules.is_report_of_duplicates(faults, @with_parents(all_keys))

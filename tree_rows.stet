@@ -69,6 +69,7 @@ pub fn from_parent_rows<Row, K: Key + Copy>(
   from rows
   spec keys = rows.map(key_of)
   spec parent_keys = rows.map(parent_of)
+  claim terminates
   claim succeeds == rules.are_sound_by_key(keys, parent_keys)
   claim if succeeds { result.entries.size == rows.size }
   claim if succeeds { result.follows(rows, rules.links_by_key(keys, parent_keys)) }
@@ -106,6 +107,7 @@ pub fn from_depth_rows<Row, K: Key + Copy>(
   from rows
   spec keys = rows.map(key_of)
   spec depths = rows.map(depth_of)
+  claim terminates
   claim succeeds == (rules.are_sound_by_depth(depths) and rules.are_unique(keys))
   claim if succeeds { result.entries.size == rows.size }
   claim if succeeds {
@@ -146,6 +148,7 @@ pub fn from_unkeyed_depth_rows<Row>(rows: [Row], depth_of: fn(Row) -> Int) -> Ou
     fails Faulty {
   from rows
   spec depths = rows.map(depth_of)
+  claim terminates
   claim succeeds == rules.are_sound_by_depth(depths)
   claim if succeeds { result.entries.size == rows.size }
   claim if succeeds { result.follows(rows, rules.links_by_depth(depths)) }
@@ -180,6 +183,7 @@ pub fn from_path_rows<Row, K: Key + Copy>(rows: [Row], path_of: fn(Row) -> List<
     fails Faulty {
   from rows
   spec paths = rows.map(path_of)
+  claim terminates
   claim succeeds == rules.are_sound_by_path(paths)
   claim if succeeds { result.entries.size == rows.size }
   claim if succeeds { result.follows(rows, rules.links_by_path(paths)) }

@@ -54,6 +54,21 @@ test "children are built first, and a builder's failure ends the call" {
   expect built == [4, 5, 2]
 }
 
+fn children_first(nodes: [Tree]) -> List<Int> {
+  nodes.flat_map(node => children_first(node.children) + [node.key])
+}
+
+test "each node is built once, after its children and its earlier siblings" (picks: List<u8>) {
+  roots = forest(picks)
+  var built = List<Int>()
+  _: List<Tree> = tree_rows.from_trees(roots, node => node.children).to_trees((node, children) => {
+    built.push(node.key)
+    tree(node.key, children)
+  })
+
+  expect built == children_first(roots)
+}
+
 test "a very deep tree doesn't exhaust the stack" {
   roots = chain(200_000)
   outline = tree_rows.from_trees(roots, node => node.children)
