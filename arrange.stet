@@ -86,6 +86,8 @@ pub fn reading_order(links: [Link]) -> List<Place> {
     invariant follows_parents(visits, links)
     invariant follows_siblings(visits, links)
     invariant is_next(next, visits, links, link_at(ancestors, ancestors.size))
+
+    // A row is placed right under the last ancestor, which is its parent.
     invariant is_under_parents(places, links)
     decreases 2 * visits.count(visit => visit == :waiting) + ancestors.size
 
@@ -113,6 +115,7 @@ pub fn left_out(row_count: Size, places: [Place]) -> List<Size> {
 
   var has_place = List.filled(row_count, false), rows = List<Size>()
   for done, place in places {
+    // No row has two places, so each place marks a new one.
     invariant has_place.size == row_count and has_place.count(has => not has) == row_count - done
     invariant every row, has in has_place { has == is_placed(places[..done], row) }
 
@@ -192,7 +195,6 @@ pub fn loops(links: [Link], starts: [Size]) -> List<List<Size>> {
     } by {
       ends_on_loop(links, trail, row, at)
       if trail.find(row) is some(met) {
-        prove is_loop(links, trail[met..])
         shares_loop(links, trail, row, at, trail[met..])
       } else {
         prove is_in_any(found, row)

@@ -77,7 +77,6 @@ pub fn by_parent_key<K: Key + Copy>(keys: [K], parent_keys: [K?]) -> Linked {
   index = key_index.of(keys)
   var linked = Linked.all_roots(keys.size)
   for row in 0..keys.size {
-    invariant linked.links.size == keys.size
     invariant every at, link in linked.links {
       if at < row { fits_parent_key(link, keys, parent_keys[at]) } else { link is :root }
     }

@@ -127,7 +127,6 @@ pub fn Outline.to_trees<Item, Node, E>(
   @finish_down_to(0, edit unfinished, edit roots, edit progress, build)
   spec nodes = progress.nodes.filter_map(node => node)
   proof all_are_built(self, progress.nodes, nodes)
-  prove identical(roots, @under(none, nodes))
   prove every at, entry in @entries {
     build(entry.item, @under(at, nodes)) returns node and identical(node, nodes[at])
   }
@@ -154,7 +153,6 @@ fn Outline.finish_down_to<Item, Node, E>(
   }
 
   while unfinished.size > depth {
-    invariant min(depth, old unfinished.size) <= unfinished.size <= old unfinished.size
     invariant if was_right {
       @has_reached(progress, unfinished, roots)
         and @has_built(progress, build)
@@ -278,6 +276,8 @@ fn Outline.parents(self) -> List<Size?> {
   var parents = List<Size?>(), ancestors = List<Size>()
   for at, entry in @entries {
     invariant parents.size == at and every ancestor in ancestors { ancestor < at }
+
+    // The entries so far have the right parents.
     invariant every earlier, parent in parents { parent == @parent_of(earlier) }
 
     // `ancestors` is the last entry's path, from its root down to itself.

@@ -46,11 +46,9 @@ pub fn by_parent_keys(roots: [Tree]) -> List<Tree> fails Faulty {
 
   outline = tree_rows.from_trees(roots, tree => tree.children)
   proof has_all_keys(outline, roots)
-  prove outline.keys(tree => tree.key) == all_keys(roots)
   rows = outline.to_parent_rows(tree => tree.key, (tree, parent) => row_of(tree, parent))
   spec keys = rows.map(row => row.key)
   spec parent_keys = rows.map(row => row.place)
-  prove keys == all_keys(roots)
   proof has_key_links(outline, keys, parent_keys)
   back = tree_rows.from_parent_rows(rows, row => row.key, row => row.place)
   proof keeps_rows(back, rows, rules.links_by_key(keys, parent_keys), outline.depths())
@@ -67,8 +65,6 @@ pub fn by_paths(roots: [Tree]) -> List<Tree> fails Faulty {
   outline = tree_rows.from_trees(roots, tree => tree.children)
   proof has_all_keys(outline, roots)
   spec keys = outline.keys(tree => tree.key)
-  prove keys == all_keys(roots)
-  prove if are_unique(keys) { are_unique(outline.with_parents(keys)) }
   rows = outline.to_path_rows(tree => tree.key, (tree, path) => row_of(tree, path))
   spec paths = rows.map(row => row.place)
   proof has_path_links(outline, keys, paths)

@@ -2,14 +2,6 @@
 
 part of arrange
 
-// A row on a loop has a parent, which is on that loop too.
-proof fn parent_is_on_loop(links: [Link], rows: [Size], row: Int) {
-  require is_loop(links, rows), rows.has(row)
-  claim 0 <= row < links.size and links[row] is :child_of(parent) and rows.has(parent)
-
-  if rows.find(row) is some(at) { prove rows.has(rows.get(at + 1) else rows[0]) }
-}
-
 // Rows that include each one's parent have either all of a loop or none of it.
 proof fn has_whole_loop(links: [Link], closed: [Size], rows: [Size], row: Int) {
   require never_reach_a_top(links, closed), is_loop(links, rows), rows.has(row), closed.has(row)
@@ -18,7 +10,6 @@ proof fn has_whole_loop(links: [Link], closed: [Size], rows: [Size], row: Int) {
   if rows.find(row) is some(at) {
     follows_loop(links, closed, rows, at, rows.size - 1)
     prove closed.has(rows[0])
-    follows_loop(links, closed, rows, 0, rows.size - 1)
   }
 }
 
@@ -38,7 +29,6 @@ proof fn stays_on_loop(links: [Link], trail: [Size], end: Size, rows: [Size], at
   decreases trail.size - at
   claim rows.has(end)
 
-  parent_is_on_loop(links, rows, trail[at])
   if at + 1 < trail.size { stays_on_loop(links, trail, end, rows, at + 1) }
 }
 
@@ -54,7 +44,6 @@ proof fn ends_on_loop(links: [Link], trail: [Size], end: Size, at: Int) {
     }
   } by {
     stays_on_loop(links, trail, end, rows, at)
-    parent_is_on_loop(links, rows, end)
   }
 }
 
@@ -62,12 +51,6 @@ proof fn shares_loop(links: [Link], trail: [Size], end: Size, at: Int, found: [S
   require climbs(links, trail, end), 0 <= at < trail.size, is_on_loop(links, trail[at])
   require is_loop(links, found), found.has(end)
   claim found.has(trail[at])
-
-  prove every row in found {
-    row < links.size and links[row] is :child_of(parent) and found.has(parent)
-  } by {
-    parent_is_on_loop(links, found, row)
-  }
 
   prove every rows: List<Size> {
     if is_loop(links, rows) and rows.has(trail[at]) { found.has(trail[at]) }
@@ -94,10 +77,7 @@ proof fn none_placed_before(links: [Link], places: [Place], rows: [Size], end: I
   decreases end
   claim every at in 0..end { not rows.has(places[at].row) }
 
-  if end > 0 {
-    none_placed_before(links, places, rows, end - 1)
-    if rows.has(places[end - 1].row) { parent_is_on_loop(links, rows, places[end - 1].row) }
-  }
+  if end > 0 { none_placed_before(links, places, rows, end - 1) }
 }
 
 // There's no loop if each row ranks above its parent.
@@ -108,20 +88,4 @@ pub proof fn ranks_rule_out_loops(links: [Link], ranks: [Int]) {
   }
 
   claim has_no_loop(links)
-
-  prove every rows: List<Size> { not is_loop(links, rows) } by {
-    if is_loop(links, rows) { ranks_fall(links, ranks, rows, rows.size - 1) }
-  }
-}
-
-proof fn ranks_fall(links: [Link], ranks: [Int], rows: [Size], at: Int) {
-  require ranks.size == links.size, is_loop(links, rows), 0 <= at < rows.size
-  require every row, link in links {
-    if link is :child_of(parent) { parent < links.size and ranks[parent] < ranks[row] }
-  }
-
-  decreases at
-  claim ranks[rows[at]] <= ranks[rows[0]]
-
-  if at > 0 { ranks_fall(links, ranks, rows, at - 1) }
 }

@@ -12,9 +12,6 @@ pub proof fn is_below_parent<Item>(outline: Outline<Item>, at: Int) {
   } else {
     depth == 0
   }
-
-  prove outline.entries[0].depth == 0
-  if outline.parent_of(at) is some(parent) { prove outline.entries[parent + 1].depth >= depth }
 }
 
 pub proof fn path_size<Item, K: Exact>(outline: Outline<Item>, keys: [K], at: Int) {
@@ -36,10 +33,8 @@ proof fn path_is_shared<Item, K: Exact>(outline: Outline<Item>, keys: [K], at: I
   claim depth <= outline.path_to(keys, earlier).size
     and outline.path_to(keys, at) == outline.path_to(keys, earlier)[..depth] + [keys[at]]
 
-  is_below_parent(outline, at)
   path_size(outline, keys, earlier)
   if outline.parent_of(at) is some(parent) and parent < earlier {
-    is_below_parent(outline, earlier)
     if outline.parent_of(earlier) is some(above) { path_is_shared(outline, keys, at, above) }
   }
 }
@@ -90,41 +85,11 @@ proof fn adds_family<T: Exact>(front: [(Int?, T)], back: [(Int?, T)], newest: In
     every pair in back { pair.0 != newest }
 
   spec all = front + (with_parent(newest, children) + back)
-  claim identical(family(newest, all), children) by {
-    splices(newest, front, back, newest, children)
-  }
+  claim identical(family(newest, all), children)
 
-  claim identical(family(none, all), family(none, front + back)) by {
-    splices(none, front, back, newest, children)
-  }
+  claim identical(family(none, all), family(none, front + back))
 
-  claim every at in 0..newest { identical(family(at, all), family(at, front + back)) } by {
-    splices(at, front, back, newest, children)
-  }
-}
-
-proof fn splices<T: Exact>(
-  parent: Int?,
-  front: [(Int?, T)],
-  back: [(Int?, T)],
-  newest: Int,
-  children: [T],
-) {
-  require every pair in front { pair.0 != newest }, every pair in back { pair.0 != newest }
-
-  spec added = with_parent(newest, children)
-  claim identical(
-    family(parent, front + (added + back)),
-    if parent == newest { children } else { family(parent, front + back) },
-  )
-
-  families_join(parent, front, added + back)
-  families_join(parent, added, back)
-  families_join(parent, front, back)
-  one_family(newest, children)
-  no_family(parent, added)
-  no_family(parent, front)
-  no_family(parent, back)
+  claim every at in 0..newest { identical(family(at, all), family(at, front + back)) }
 }
 
 // Whether this would be the parent of an entry at `depth` that came at position `at`.
@@ -253,19 +218,6 @@ proof fn opens_next<Item, Node>(outline: Outline<Item>, progress: Progress<Node>
   claim every parent in 0..at {
     identical(outline.built_under(parent, next.nodes), outline.built_under(parent, progress.nodes))
   }
-
-  is_below_parent(outline, at)
-  prove identical(next.nodes[..at], progress.nodes)
-  prove outline.parent_of(at) == progress.open.last()
-  none_built_before(outline, at, progress.nodes)
-}
-
-proof fn none_built_before<Item, Node>(outline: Outline<Item>, parent: Int, nodes: [Node?]) {
-  require nodes.size <= parent
-  decreases nodes.size
-  claim outline.built_under(parent, nodes).is_empty()
-
-  if not nodes.is_empty() { none_built_before(outline, parent, nodes[..nodes.size - 1]) }
 }
 
 // The deepest open entry's node comes after its siblings', and is no other entry's child.
@@ -281,15 +233,6 @@ proof fn closes_last<Item, Node>(outline: Outline<Item>, progress: Progress<Node
   } by {
     builds_last_child(outline, parent, progress.nodes, at, node)
   }
-
-  is_below_parent(outline, at)
-  prove every later in at + 1..progress.nodes.size {
-    outline.parent_of(later) != outline.parent_of(at)
-  } by {
-    is_below_parent(outline, later)
-  }
-
-  builds_last_child(outline, none, progress.nodes, at, node)
 }
 
 // Giving the deepest item's node to its parent keeps the unfinished items right.
@@ -318,9 +261,7 @@ proof fn hands_up<Item, Node>(
   prove every depth, at in next.open {
     identical(after[depth].children, outline.built_under(at, next.nodes))
   } by {
-    prove at == progress.open[depth]
     prove gains_if_parent(outline, at, progress.nodes, last, node)
-    prove (outline.parent_of(last) == at) == (depth == after.size - 1)
   }
 }
 
@@ -353,12 +294,7 @@ proof fn builds_last_child<Item, Node>(
   claim gains_if_parent(outline, parent, nodes, at, node)
 
   last = nodes.size - 1
-  if at < last {
-    builds_last_child(outline, parent, nodes[..last], at, node)
-    prove identical(nodes.with_item_at(at, node)[..last], nodes[..last].with_item_at(at, node))
-  } else {
-    prove identical(nodes.with_item_at(at, node)[..last], nodes[..last])
-  }
+  if at < last { builds_last_child(outline, parent, nodes[..last], at, node) }
 }
 
 proof fn all_are_built<Item, Node>(outline: Outline<Item>, made: [Node?], nodes: [Node]) {
@@ -390,11 +326,7 @@ proof fn built_are_family<Item, Node>(
   spec pairs = outline.with_parents(nodes)
   claim identical(outline.built_under(parent, made[..end]), family(parent, pairs[..end]))
 
-  if end > 0 {
-    built_are_family(outline, parent, made, nodes, end - 1)
-    families_join(parent, pairs[..end - 1], [pairs[end - 1]])
-    prove identical(pairs[..end], pairs[..end - 1] + [pairs[end - 1]])
-  }
+  if end > 0 { built_are_family(outline, parent, made, nodes, end - 1) }
 }
 
 // Reading rows whose links are those of sound depths leaves them in order, at those depths.

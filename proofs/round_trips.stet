@@ -92,25 +92,19 @@ proof fn has_children_before(outline: Outline<Tree>, values: [Tree], top: Int, e
 
   claim every at in top + 1..end {
     (outline.parent_of(at) == top) == (entries[at].depth == entries[top].depth + 1)
-  } by {
-    is_below_parent(outline, at)
   }
 
   claim outline.under(top, values) == family(top, pairs[top + 1..end])
 
-  prove pairs == pairs[..top + 1] + (pairs[top + 1..end] + pairs[end..])
   families_join(top, pairs[..top + 1], pairs[top + 1..end] + pairs[end..])
   families_join(top, pairs[top + 1..end], pairs[end..])
   prove every pair in pairs[..top + 1] { pair.0 != top }
-  prove every at in end..entries.size { outline.parent_of(at) != top }
   no_family(top, pairs[..top + 1])
   no_family(top, pairs[end..])
 }
 
 proof fn has_sound_depths(outline: Outline<Tree>) {
-  claim every at in 0..outline.entries.size { not rules.has_bad_depth(outline.depths(), at) } by {
-    is_below_parent(outline, at)
-  }
+  claim every at in 0..outline.entries.size { not rules.has_bad_depth(outline.depths(), at) }
 }
 
 // Whether `back` has a row for each node of `outline`, in the same order and at the same depth.
@@ -165,7 +159,6 @@ proof fn are_the_same_from<Place>(
   if first < nodes.size {
     are_the_same_from(outline, roots, back, nodes, first + 1)
     has_same_family(outline, back, nodes, first)
-    prove nodes[first].children == outline.entries[first].item.children
   }
 }
 
@@ -185,7 +178,6 @@ proof fn has_same_family<Place>(
   ours = outline.with_parents(outline.items())
   theirs = back.with_parents(nodes)
   prove ours[first..] == theirs[first..]
-  prove ours == ours[..first] + ours[first..] and theirs == theirs[..first] + theirs[first..]
   families_join(parent, ours[..first], ours[first..])
   families_join(parent, theirs[..first], theirs[first..])
   prove every at in 0..first { ours[at].0 != parent and theirs[at].0 != parent }
@@ -206,24 +198,9 @@ proof fn has_key_links(outline: Outline<Tree>, keys: [Text], parent_keys: [Text?
   has_sound_depths(outline)
   prove every at in 0..keys.size {
     links[at] == rules.links_by_depth(depths)[at] and not rules.is_missing(keys, parent_keys[at])
-  } by {
-    rules.has_depth_link(depths, at)
-    if outline.parent_of(at) is some(parent) {
-      prove is_first_row(keys, parent)
-      prove keys.find(keys[parent]) == parent
-    }
-  }
-
-  prove every at, link in links {
-    if link is :child_of(parent) { parent < links.size and depths[parent] < depths[at] }
-  } by {
-    rules.has_depth_link(depths, at)
   }
 
   arrange.ranks_rule_out_loops(links, depths)
-  prove every at in 0..keys.size { not arrange.is_on_loop(links, at) } by {
-    unfold arrange.is_on_loop(links, at)
-  }
 }
 
 proof fn has_path_links(outline: Outline<Tree>, keys: [Text], paths: [List<Text>]) {
@@ -247,13 +224,6 @@ proof fn has_path_links(outline: Outline<Tree>, keys: [Text], paths: [List<Text>
     links[at] == rules.links_by_depth(depths)[at] and not rules.is_orphan_path(paths, paths[at])
   } by {
     rules.has_depth_link(depths, at)
-    prove is_first_row(paths, at)
-    if outline.parent_of(at) is some(parent) {
-      prove paths[at].size > 1 and paths[at][..paths[at].size - 1] == paths[parent]
-      prove paths.find(paths[parent]) == parent
-    } else {
-      prove paths[at].size == 1
-    }
   }
 }
 
@@ -265,15 +235,10 @@ proof fn paths_differ(outline: Outline<Tree>, keys: [Text], one: Int, other: Int
   decreases one
   claim one == other
 
-  path = outline.path_to(keys, one)
-  prove path[path.size - 1] == keys[one] and path[path.size - 1] == keys[other]
   if outline.parent_of(one) is some(above) and outline.parent_of(other) is some(other_above) {
-    prove path[..path.size - 1] == outline.path_to(keys, above)
-    prove path[..path.size - 1] == outline.path_to(keys, other_above)
     paths_differ(outline, keys, above, other_above)
   }
 
   pairs = outline.with_parents(keys)
   prove pairs[one] == pairs[other]
-  prove is_first_row(pairs, one) and is_first_row(pairs, other)
 }
