@@ -75,19 +75,29 @@ To carry on with what's sound, write `salvage_` in place of `from_`. That return
 `to_parent_rows` fails with `Faulty` too if two items share a key, and `to_path_rows` does if two siblings do, since those rows couldn't be read back. These faults give positions in `entries`.
 
 ## What's proved
-The package is generic, and its proofs are checked for Int keys and the few other types that it and its demo use.
+These hold of the public calls, for every input, within the limits that follow.
 
-- No call panics or recurses, so no depth of tree exhausts the stack. That leaves out your own functions and running out of memory. Reading rows and building trees always end, if your functions do.
-- No row vanishes silently. A `from_…_rows` call that succeeds has as many entries as there were rows. In a salvage, the sound rows and those left out add up to that number, and rows are left out only if a fault is reported.
+- **Trees come back the same.** A forest with unique keys is flattened and rebuilt without a failure, in all three forms, and the result equals it. This is proved for one type of tree, with a text key, a value and a list of children (proved.stet).
+- **Walking trees.** The outline's roots are your roots, and the entries under each node are its children, in order. No outline skips a depth.
+- **Reading rows.** Each row is under the parent that its key, depth or path gives, and siblings follow row order. A `from_…_rows` call that succeeds has every row once, and depth rows keep their order and their depths. A salvage has the roots and all their sound descendants, once each, and `left_out` is exactly the other rows.
+- **Faults.** Every orphan, duplicate, loop, empty path, and skipped or negative depth is reported. Each fault that's reported is real and lists all of its rows, and they're ordered by their first rows. A `from_…_rows` call fails just when there's a fault, so sound rows are never refused.
+- **Building trees.** Each node is what `build` makes of its item and its own children's nodes, in order, and the result is the roots' nodes.
+- **Writing rows.** There's one row for each entry, in order, which is what `make_row` makes of the item and its depth, its parent's key or its path. `to_parent_rows` fails with `Faulty` just when two items share a key, and `to_path_rows` just when two siblings do. They then report all of those, even if `make_row` would have failed.
+- **No crash or hang.** No call panics or recurses, so no depth of tree exhausts the stack. Reading rows, building trees and writing rows always end, if your functions do.
 
-These are proved of the steps inside those calls. Passing your keys, depths and paths to the steps is only tested.
+rules.stet defines what each form of rows means and what counts as a fault.
 
-- With parent keys, and with unkeyed depths, each row is linked to the right parent, and each fault found in linking is real.
-- Every orphan, duplicate, empty path, and skipped or negative depth is reported.
-- Given the links, every root and all its descendants are placed, once each, under their parents and with siblings in row order. `left_out` is exactly the other rows.
-- Each loop that's reported is real. That every loop is reported is only tested.
+### Where the proofs stop
+- The package is generic, and a proof only covers the types that it's checked for. proved.stet has each call checked for one type of node or row, with text keys and any functions. Int keys and other types are only checked as the demo and test/large.stet use them. To have a claim proved for your own types, put it on your function that calls the package.
+- What's said of results is for functions of yours that only compute an answer. It doesn't cover one that uses a port or edits what it captures.
+- A panic in your own functions isn't ruled out, and nor is running out of memory.
+- Walking trees isn't proved to end, since `children_of` could go on forever.
+
+Nothing is left to a check at run time.
 
 ## What's only tested
-- Trees come back the same in all three forms, on generated forests and very deep chains. Walking trees, building nodes and writing rows are checked in this way and by examples.
-- The whole answer for faulty rows, in each form, is compared with a plain model, on all the small cases of several kinds and on generated ones (tests/model.tests).
-- Work is close to linear. test/large.stet runs a million rows in deep, wide and faulty shapes. A round trip took about 0.3 s, or 0.7 s with paths. The size of path rows counts every key in every path.
+- When your functions are called: `build` once for each item, with children first and siblings in order, and `make_row` once for each, in order, and not at all if there are duplicates. The first failure of either ends the call, and is the one that you get.
+- No fault is listed twice. The whole answer for faulty rows, in each form, is compared with a plain model, on all the small cases of several kinds and on generated ones, with Int keys and with text keys (tests/model.tests).
+- `fault.rows()`, and the text that describes a fault.
+- Round trips with Int keys, on generated forests and very deep chains.
+- Work is close to linear. test/large.stet runs up to a million rows in deep, wide and faulty shapes of each form, and also text keys and paths of up to a million keys. A round trip of a million rows took 0.1 to 0.5 s, or up to 1.2 s with paths. The size of path rows counts every key in every path.
