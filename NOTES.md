@@ -18,5 +18,6 @@
 - A parent key or path refers to the first row that has it. So a later duplicate's children go to the first, and a later duplicate is never part of a loop. With depths, the rows under a later duplicate are left out with it.
 - In depths 0, 2, 2, both of the later rows skip a depth. In 0, 2, 3, only the second does, and the third is left out because it's under it.
 - A path whose parent path has no row is an orphan, even if a shorter prefix has one. Missing ancestors are never made up.
+- A function that reads a key, a parent, a depth, a path or children is called once for each item, in row order or the order of `entries`. So `key_of` may number the nodes as they're flattened.
 - `to_trees` builds children before their parent, and siblings in order.
 - `make_row` is called in the order of `entries`. Duplicates are refused before it's first called.

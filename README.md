@@ -96,7 +96,7 @@ rules.stet defines what each form of rows means and what counts as a fault.
 Nothing is left to a check at run time.
 
 ## What's only tested
-- When your functions are called: `build` once for each item, with children first and siblings in order, and `make_row` once for each, in order, and not at all if there are duplicates. The first failure of either ends the call, and is the one that you get.
+- When your functions are called: those that read a node or a row once for each, in order, `build` once for each item, with children first and siblings in order, and `make_row` once for each, in order, and not at all if there are duplicates. The first failure of either ends the call, and is the one that you get.
 - No fault is listed twice. The whole answer for faulty rows, in each form, is compared with a plain model, on all the small cases of several kinds and on generated ones, with Int keys and with text keys (tests/model.tests).
 - `fault.rows()`, and the text that describes a fault.
 - Round trips with Int keys, on generated forests and very deep chains.
