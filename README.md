@@ -72,7 +72,7 @@ Each `from_…_rows` call fails with `Faulty { faults }` if anything is wrong. A
 
 To carry on with what's sound, write `salvage_` in place of `from_`. That returns the `sound` Outline, the `faults`, and the positions of the rows that are `left_out`. Those are the faulty rows and everything under them, except that the first of some duplicates is kept.
 
-`to_parent_rows` fails with `Faulty` too if two items share a key, and `to_path_rows` does if two siblings do, since those rows couldn't be read back. These faults give positions in `entries`.
+`to_parent_rows` fails with `Faulty` too if two items share a key, and `to_path_rows` does if two siblings do, since those rows couldn't be read back. These faults give positions in `entries`. If your `make_row` can fail with `Faulty` as well, because it reads other rows, catch that inside it and fail with a type of your own. Otherwise nothing says whose rows are meant, and the compiler only allows `catch _`.
 
 ## What's proved
 These hold of the public calls, for every input, within the limits that follow.
@@ -82,7 +82,7 @@ These hold of the public calls, for every input, within the limits that follow.
 - **Reading rows.** Each row is under the parent that its key, depth or path gives, and siblings follow row order. A `from_…_rows` call that succeeds has every row once, and depth rows keep their order and their depths. A salvage has the roots and all their sound descendants, once each, and `left_out` is exactly the other rows.
 - **Faults.** Every orphan, duplicate, loop, empty path, and skipped or negative depth is reported. Each fault that's reported is real and lists all of its rows, and they're ordered by their first rows. A `from_…_rows` call fails just when there's a fault, so sound rows are never refused.
 - **Building trees.** Each node is what `build` makes of its item and its own children's nodes, in order, and the result is the roots' nodes.
-- **Writing rows.** There's one row for each entry, in order, which is what `make_row` makes of the item and its depth, its parent's key or its path. `to_parent_rows` fails with `Faulty` just when two items share a key, and `to_path_rows` just when two siblings do. They then report all of those, even if `make_row` would have failed.
+- **Writing rows.** There's one row for each entry, in order, which is what `make_row` makes of the item and its depth, its parent's key or its path. Apart from passing on `make_row`'s failure, `to_parent_rows` fails just when two items share a key, and `to_path_rows` just when two siblings do. They then report all of those, even if `make_row` would have failed.
 - **No crash or hang.** No call panics or recurses, so no depth of tree exhausts the stack. Reading rows, building trees and writing rows always end, if your functions do.
 
 rules.stet defines what each form of rows means and what counts as a fault.

@@ -1,5 +1,5 @@
 // When the `to_…_rows` methods call `make_row`, and what happens if it fails.
-import tree_rows { Faulty }
+import tree_rows { Faulty, Outline }
 import ./samples { Tree, tree, two_trees }
 
 type Form = parents | depths | paths
@@ -48,6 +48,29 @@ test "duplicates are refused before make_row is first called, even one that woul
   }
 
   expect made.is_empty()
+}
+
+test "a Faulty from make_row is passed on, though no keys repeat" {
+  roots = two_trees()
+  outline = tree_rows.from_trees(roots, node => node.children)
+  expect count_rows(each(Form.parents, :paths), outline, [0, 2]) fails Faulty {
+    faults: [:skipped_depth(1, 0)],
+  }
+}
+
+// Makes rows with a `make_row` that reads other rows, which have these depths.
+fn count_rows(form: Form, outline: Outline<Tree>, depths: [Int]) -> Int {
+  rows = if form is :parents {
+    outline.to_parent_rows(node => node.key, (_, _) => size_of(depths))
+  } else {
+    outline.to_path_rows(node => node.key, (_, _) => size_of(depths))
+  }
+
+  rows.size
+}
+
+fn size_of(depths: [Int]) -> Int {
+  tree_rows.from_unkeyed_depth_rows(depths, depth => depth).entries.size
 }
 
 test "no trees make no rows" {
