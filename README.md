@@ -100,4 +100,4 @@ Nothing is left to a check at run time.
 - No fault is listed twice. The whole answer for faulty rows, in each form, is compared with a plain model, on all the small cases of several kinds and on generated ones, with Int keys and with text keys (tests/model.tests).
 - `fault.rows()`, and the text that describes a fault.
 - Round trips with Int keys, on generated forests and very deep chains.
-- Work is close to linear. test/large.stet runs up to a million rows in deep, wide and faulty shapes of each form, and also text keys and paths of up to a million keys. A round trip of a million rows took 0.1 to 0.5 s, or up to 1.2 s with paths. The size of path rows counts every key in every path.
+- Work is close to linear. test/large.stet runs up to a million rows in deep, wide and faulty shapes of each form, and also text keys, paths of up to a million keys, refusals to write rows, and reports that name a million rows. A round trip of a million rows took 0.1 to 0.5 s, or up to 1.2 s with paths. The size of path rows counts every key in every path.

@@ -1,7 +1,7 @@
 // Runs a million rows through each conversion, in the shapes that would be slowest or deepest, and
 // prints the times. Work that grew with the square of the rows would take hours.
 import random
-import tree_rows { Outline, Salvage }
+import tree_rows { Fault, Faulty, Outline, Salvage }
 
 const size = 1_000_000
 
@@ -141,6 +141,48 @@ fn many_faulty_paths() {
   faulty_paths("paths under an orphan", under_orphan, 1, size)
 }
 
+// Returns the faults that `write` is refused with.
+fn refusal(write: fn() -> List<Int> fails Faulty) -> List<Fault> {
+  _ = write() catch Faulty { faults } { return faults }
+  []
+}
+
+// Flattens siblings that share `key_count` keys between them.
+fn refused(name: Str, key_count: Int) {
+  keys = List.filled_by(size, at => at % key_count)
+  outline = tree_rows.from_unkeyed_depth_rows(keys, _ => 0)
+  expected = List.filled_by(key_count, key => {
+    Fault.duplicate(List.filled_by(size / key_count, at => Size(key + at * key_count)))
+  })
+
+  timed("refusing {name}", () => {
+    by_parents = refusal(() => outline.to_parent_rows(key => key, (key, _) => key))
+    check(by_parents == expected, "{name}, by parent keys")
+    by_paths = refusal(() => outline.to_path_rows(key => key, (key, _) => key))
+    check(by_paths == expected, "{name}, by paths")
+  })
+}
+
+// A report has to name every row, however many there are.
+fn reported(name: Str, rows: [Row]) {
+  faults = tree_rows.salvage_parent_rows(rows, row => row.key, row => row.parent).faults
+  expected = List.filled_by(size, at => Size(at))
+  timed("reporting {name}", () => {
+    check(faults.flat_map(fault => fault.rows()) == expected, "the rows of {name}")
+    text = "{Faulty { faults }}"
+    numbers = text.words().filter_map(word => word.trim_suffix(",").to_int())
+    check(numbers == expected.map(row => Int(row)), "the text of {name}")
+  })
+}
+
+fn large_reports() {
+  refused("one key", 1)
+  refused("each key twice", size / 2)
+  reported("only orphans", rows_by(_ => -1))
+  reported("one loop", rows_by(key => (key + 1) % size))
+  reported("one key", List.filled(size, Row { key: 0, parent: none }))
+}
+
 // The keys only differ in the middle, as URLs often do.
 fn text_key(key: Int) -> Text {
   "https://example.com/forum/threads/{key}/comments/index.html"
@@ -195,5 +237,6 @@ fn main() {
   repeated_depth_keys()
   long_paths()
   many_faulty_paths()
+  large_reports()
   text_keys(rows_by(key => if key >= 1000 { key % 1000 } else { none }))
 }
