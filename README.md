@@ -80,7 +80,7 @@ These hold of the public calls, for every input, within the limits that follow.
 - **Trees come back the same.** A forest with unique keys is flattened and rebuilt without a failure, in all three forms, and the result equals it. This is proved for one type of tree, with a text key, a value and a list of children (proved.stet).
 - **Walking trees.** The outline's roots are your roots, and the entries under each node are its children, in order. No outline skips a depth.
 - **Reading rows.** Each row is under the parent that its key, depth or path gives, and siblings follow row order. A `from_…_rows` call that succeeds has every row once, and depth rows keep their order and their depths. A salvage has the roots and all their sound descendants, once each, and `left_out` is exactly the other rows.
-- **Faults.** Every orphan, duplicate, loop, empty path, and skipped or negative depth is reported. Each fault that's reported is real and lists all of its rows, and they're ordered by their first rows. A `from_…_rows` call fails just when there's a fault, so sound rows are never refused.
+- **Faults.** Every orphan, duplicate, loop, empty path, and skipped or negative depth is reported. Each fault that's reported is real, is listed once and has all of its rows, and they're ordered by their first rows. A `from_…_rows` call fails just when there's a fault, so sound rows are never refused.
 - **Building trees.** Each node is what `build` makes of its item and its own children's nodes, in order, and the result is the roots' nodes.
 - **Writing rows.** There's one row for each entry, in order, which is what `make_row` makes of the item and its depth, its parent's key or its path. Apart from passing on `make_row`'s failure, `to_parent_rows` fails just when two items share a key, and `to_path_rows` just when two siblings do. They then report all of those, even if `make_row` would have failed.
 - **No crash or hang.** No call panics or recurses, so no depth of tree exhausts the stack. Reading rows, building trees and writing rows always end, if your functions do.
@@ -97,7 +97,7 @@ Nothing is left to a check at run time.
 
 ## What's only tested
 - When your functions are called: those that read a node or a row once for each, in order, `build` once for each item, with children first and siblings in order, and `make_row` once for each, in order, and not at all if there are duplicates. The first failure of either ends the call, and is the one that you get.
-- No fault is listed twice. The whole answer for faulty rows, in each form, is compared with a plain model, on all the small cases of several kinds and on generated ones, with Int keys and with text keys (tests/model.tests).
+- The whole answer for faulty rows, in each form, is compared with a plain model, on all the small cases of several kinds and on generated ones, with Int keys and with text keys (tests/model.tests).
 - `fault.rows()`, and the text that describes a fault.
 - Round trips with Int keys, on generated forests and very deep chains.
 - Work is close to linear. test/large.stet runs up to a million rows in deep, wide and faulty shapes of each form, and also text keys, paths of up to a million keys, refusals to write rows, and reports that name a million rows. A round trip of a million rows took 0.1 to 0.5 s, or up to 1.2 s with paths. The size of path rows counts every key in every path.

@@ -138,6 +138,7 @@ pub fn loops(links: [Link], starts: [Size]) -> List<List<Size>> {
   claim terminates
   claim every rows in result { is_loop(links, rows) }
   claim every rows in result { is_from_earliest(rows) }
+  claim result.all_distinct(rows => rows)
   claim every start in starts {
     if is_on_loop(links, start) { is_in_any(result, start) }
   }

@@ -29,6 +29,9 @@ pub fn Fault.rows(self) -> List<Size> {
 
 pub fn in_order(take faults: List<Fault>) -> List<Fault> {
   claim is_permutation(result, old faults) and are_in_order(result)
+  claim are_distinct(result) == are_distinct(old faults) by {
+    permutation_distinct(result, old faults, fault => fault)
+  }
 
   faults.sort_by_int(fault => fault.first_row())
   faults
@@ -45,6 +48,8 @@ fn Fault.first_row(self) -> Size {
 pub spec fn are_in_order(faults: [Fault]) -> Bool {
   every at in 1..faults.size { first_named(faults[at - 1]) <= first_named(faults[at]) }
 }
+
+pub spec fn are_distinct(faults: [Fault]) -> Bool { faults.all_distinct(fault => fault) }
 
 spec fn first_named(fault: Fault) -> Int {
   match fault {

@@ -9,7 +9,7 @@ pub data KeyIndex<K: Key> { first_rows: Map<K, Size>, duplicates: Map<Size, Rows
 pub fn of<K: Key + Copy>(keys: [K]) -> KeyIndex<K> {
   claim every key, first in result.first_rows { is_first_row(keys, first) and keys[first] == key }
   claim every key in keys { result.first_rows.has(key) }
-  claim every _, rows in result.duplicates { share_a_key(keys, rows) }
+  claim every first, rows in result.duplicates { share_a_key(keys, rows) and rows[0] == first }
   claim every row, key in keys {
     is_first_row(keys, row)
       or (result.duplicates.get(result.first_rows[key]) is some(rows) and rows.has(row))
@@ -54,6 +54,7 @@ pub fn refuse_duplicates<K: Key + Copy>(keys: [K]) fails Faulty {
     prove every _, rows in duplicates { found.has(:duplicate(rows)) }
     prove rules.reports_duplicates(found, keys)
     prove every fault in found { rules.is_duplicate_fault(fault, keys) }
+    prove faults.are_distinct(found)
     fail Faulty { faults: faults.in_order(found) }
   }
 }

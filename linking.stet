@@ -1,7 +1,7 @@
 // Works out each row's parent, and the faults that keep rows from having one.
 
 import ./arrange { Link, has_no_loop, parents_exist }
-import ./faults { Fault, Rows }
+import ./faults { Fault, Rows, are_distinct }
 import ./key_index { is_first_row, share_a_key }
 import ./rules { is_above, is_depth_fault, is_duplicate_fault, is_missing, reports_duplicates }
 
@@ -12,12 +12,16 @@ pub type Linked { pub readonly links: List<Link>, pub readonly faults: List<Faul
     every link in @links { link is not :detached }
   }
 
+  // Loops are found later, from the links, so those can't repeat any of these.
+  claim are_distinct(@faults) and every fault in @faults { fault is not :parent_loop(_) }
+
 fn Linked.all_roots(row_count: Size) -> Linked {
   Linked { links: List.filled(row_count, Link.root), faults: [] }
 }
 
 fn Linked.detach(edit self, row: Size, take fault: Fault) {
   require row < @links.size
+  proved require not @faults.has(fault) and fault is not :parent_loop(_)
 
   @links[row] = :detached
   @faults.push(fault)
@@ -29,6 +33,8 @@ fn Linked.add_duplicates(edit self, duplicates: [Rows]) {
     rows.size >= 2 and every row in rows { row < @links.size }
   }
 
+  proved require duplicates.all_distinct(rows => rows[0])
+  proved require every fault in @faults { fault is not :duplicate(_) }
   claim @links.size == old @links.size
   claim @faults == old @faults + duplicates.map(rows => Fault.duplicate(rows))
   claim every row, link in @links {
@@ -83,6 +89,10 @@ pub fn by_parent_key<K: Key + Copy>(keys: [K], parent_keys: [K?]) -> Linked {
 
     invariant every at in 0..row {
       if is_missing(keys, parent_keys[at]) { linked.faults.has(:orphan(at)) }
+    }
+
+    invariant every fault in linked.faults {
+      fault is :orphan(at) and at < row and is_missing(keys, parent_keys[at])
     }
 
     parent_key = parent_keys[row] else continue
@@ -184,7 +194,12 @@ pub fn by_path<K: Key + Copy>(paths: [List<K>]) -> Linked {
   claim every fault in result.faults { rules.is_path_fault(fault, paths) }
 
   var linked = by_parent_key(paths.map(path => path[..]), paths.map(path => parent_path(path)))
+  spec by_key = linked
   for row, path in paths {
+    invariant every fault in linked.faults {
+      by_key.faults.has(fault) or (fault is :empty_path(at) and at < row and paths[at].is_empty())
+    }
+
     if path.is_empty() { linked.detach(row, :empty_path(row)) }
   }
 

@@ -5,7 +5,7 @@
 part proofs/rules
 
 import ./arrange { Link, Place, is_from_earliest, is_loop, is_on_loop }
-import ./faults { Fault, are_in_order }
+import ./faults { Fault, are_distinct, are_in_order }
 import ./key_index { is_first_row, share_a_key }
 
 // Rows with parent keys.
@@ -29,7 +29,7 @@ pub spec fn are_sound_by_key<K: Equal + Exact>(keys: [K], parent_keys: [K?]) -> 
   }
 }
 
-// Whether the report is in order, each fault in it is real, and it has every fault.
+// Whether the report is in order, each fault in it is real, and it has every fault once.
 pub spec fn is_report_by_key<K: Equal + Exact>(
   faults: [Fault],
   keys: [K],
@@ -41,6 +41,7 @@ pub spec fn is_report_by_key<K: Equal + Exact>(
   }
 
   are_in_order(faults)
+    and are_distinct(faults)
     and (every fault in faults { is_key_fault(fault, keys, parent_keys) })
     and reports_duplicates(faults, keys)
     and reports_loops(faults, links_by_key(keys, parent_keys))
@@ -95,9 +96,12 @@ pub spec fn are_sound_by_depth(depths: [Int]) -> Bool {
 }
 
 pub spec fn is_report_by_depth(faults: [Fault], depths: [Int]) -> Bool {
-  are_in_order(faults) and reports_bad_depths(faults, depths) and every fault in faults {
-    any row in 0..depths.size { is_depth_fault(fault, depths, row) }
-  }
+  are_in_order(faults)
+    and are_distinct(faults)
+    and reports_bad_depths(faults, depths)
+    and every fault in faults {
+      any row in 0..depths.size { is_depth_fault(fault, depths, row) }
+    }
 }
 
 pub spec fn is_report_by_depth_and_key<K: Equal + Exact>(
@@ -112,6 +116,7 @@ pub spec fn is_report_by_depth_and_key<K: Equal + Exact>(
   }
 
   are_in_order(faults)
+    and are_distinct(faults)
     and reports_bad_depths(faults, depths)
     and reports_duplicates(faults, keys)
     and every fault in faults {
@@ -192,6 +197,7 @@ pub spec fn is_report_by_path<K: Equal + Exact>(faults: [Fault], paths: [List<K>
   }
 
   are_in_order(faults)
+    and are_distinct(faults)
     and (every fault in faults { is_path_fault(fault, paths) })
     and reports_duplicates(faults, paths)
     and every row, path in paths {
@@ -226,6 +232,7 @@ pub spec fn are_unique<K: Equal + Exact>(keys: [K]) -> Bool {
 
 pub spec fn is_report_of_duplicates<K: Equal + Exact>(faults: [Fault], keys: [K]) -> Bool {
   are_in_order(faults)
+    and are_distinct(faults)
     and reports_duplicates(faults, keys)
     and every fault in faults { is_duplicate_fault(fault, keys) }
 }

@@ -28,7 +28,7 @@ pub fn of_rows<Row>(rows: [Row], linked: Linked) -> Salvage<Row> {
   }
 
   claim rules.reports_loops(result.faults, linked.links)
-  claim faults.are_in_order(result.faults)
+  claim faults.are_in_order(result.faults) and faults.are_distinct(result.faults)
 
   places = arrange.reading_order(linked.links)
   left_out = arrange.left_out(rows.size, places)
