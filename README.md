@@ -89,7 +89,7 @@ These hold of the public calls, for every input, within the limits that follow.
 rules.stet defines what each form of rows means and what counts as a fault.
 
 ### Where the proofs stop
-- The package is generic, and a proof only covers the types that it's checked for. proved.stet has each call checked for one type of node or row, with text keys and any functions. Int keys and other types are only checked as the demo and test/large.stet use them. To have a claim proved for your own types, put it on your function that calls the package.
+- The package is generic, and a proof only covers the types that it's checked for. proved.stet has each call checked for one type of node or row, with text keys, with Int keys and with any functions. Other types are only checked as the demo and test/large.stet use them. To have a claim proved for your own types, put it on your function that calls the package.
 - What's said of results is for functions of yours that only compute an answer. It doesn't cover one that uses a port or edits what it captures.
 - A panic in your own functions isn't ruled out, and nor is running out of memory.
 - Walking trees isn't proved to end, since `children_of` could go on forever.

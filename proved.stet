@@ -162,3 +162,48 @@ pub fn make_any_path_rows(
 ) -> List<Record> fails Rejected | Faulty {
   outline.to_path_rows(key_of, make_row)
 }
+
+// The calls that take keys again, for Int keys.
+
+pub fn any_int_parent_rows(
+  rows: [Record],
+  key_of: fn(Record) -> Int,
+  parent_of: fn(Record) -> Int?,
+) -> Outline<Record> fails Faulty {
+  from rows
+
+  tree_rows.from_parent_rows(rows, key_of, parent_of)
+}
+
+pub fn any_int_depth_rows(
+  rows: [Record],
+  key_of: fn(Record) -> Int,
+  depth_of: fn(Record) -> Int,
+) -> Outline<Record> fails Faulty {
+  from rows
+
+  tree_rows.from_depth_rows(rows, key_of, depth_of)
+}
+
+pub fn any_int_path_rows(rows: [Record], path_of: fn(Record) -> List<Int>) -> Outline<Record>
+    fails Faulty {
+  from rows
+
+  tree_rows.from_path_rows(rows, path_of)
+}
+
+pub fn make_any_int_parent_rows(
+  outline: Outline<Record>,
+  key_of: fn(Record) -> Int,
+  make_row: fn(Record, take Int?) -> Record fails Rejected,
+) -> List<Record> fails Rejected | Faulty {
+  outline.to_parent_rows(key_of, make_row)
+}
+
+pub fn make_any_int_path_rows(
+  outline: Outline<Record>,
+  key_of: fn(Record) -> Int,
+  make_row: fn(Record, take List<Int>) -> Record fails Rejected,
+) -> List<Record> fails Rejected | Faulty {
+  outline.to_path_rows(key_of, make_row)
+}
