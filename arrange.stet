@@ -183,12 +183,6 @@ pub fn loops(links: [Link], starts: [Size]) -> List<List<Size>> {
       invariant every at, has in is_reached { has == (was_reached[at] or trail.has(at)) }
       invariant every each in trail { not was_reached[each] }
       invariant row == start or is_reached[start]
-      invariant if done == 0 {
-        every at, has in is_reached {
-          if has { trail.has(at) }
-        }
-      }
-
       invariant if never_reach_a_top(links, starts) { starts.has(row) }
       invariant is_reached.count(has => not has) + trail.size == was_reached.count(has => not has)
       decreases is_reached.count(has => not has)

@@ -51,6 +51,8 @@ pub fn refuse_duplicates<K: Key + Copy>(keys: [K]) fails Faulty {
 
     var found = List<Fault>()
     for _, rows in duplicates { found.push(:duplicate(rows)) }
+
+    // Each group became a fault, so every later row is reported.
     prove every _, rows in duplicates { found.has(:duplicate(rows)) }
     prove rules.reports_duplicates(found, keys)
     prove every fault in found { rules.is_duplicate_fault(fault, keys) }

@@ -19,7 +19,6 @@ pub proof fn path_size<Item, K: Exact>(outline: Outline<Item>, keys: [K], at: In
   decreases at
   claim outline.path_to(keys, at).size == outline.entries[at].depth + 1
 
-  is_below_parent(outline, at)
   if outline.parent_of(at) is some(parent) { path_size(outline, keys, parent) }
 }
 

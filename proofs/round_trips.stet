@@ -96,7 +96,6 @@ proof fn has_children_before(outline: Outline<Tree>, values: [Tree], top: Int, e
 
   claim outline.under(top, values) == family(top, pairs[top + 1..end])
 
-  families_join(top, pairs[..top + 1], pairs[top + 1..end] + pairs[end..])
   families_join(top, pairs[top + 1..end], pairs[end..])
   prove every pair in pairs[..top + 1] { pair.0 != top }
   no_family(top, pairs[..top + 1])
@@ -196,6 +195,8 @@ proof fn has_key_links(outline: Outline<Tree>, keys: [Text], parent_keys: [Text?
   claim rules.are_sound_by_key(keys, parent_keys)
 
   has_sound_depths(outline)
+
+  // A parent's key leads to the same row as the depths do, and those can't form a loop.
   prove every at in 0..keys.size {
     links[at] == rules.links_by_depth(depths)[at] and not rules.is_missing(keys, parent_keys[at])
   }
@@ -214,12 +215,15 @@ proof fn has_path_links(outline: Outline<Tree>, keys: [Text], paths: [List<Text>
   claim rules.are_sound_by_path(paths)
 
   has_sound_depths(outline)
+
+  // Siblings have different keys, so no two entries have the same path.
   prove every at in 0..paths.size {
     every earlier in 0..at { paths[earlier] != paths[at] }
   } by {
     paths_differ(outline, keys, earlier, at)
   }
 
+  // So a parent's path leads to the same row as the depths do.
   prove every at in 0..keys.size {
     links[at] == rules.links_by_depth(depths)[at] and not rules.is_orphan_path(paths, paths[at])
   } by {
