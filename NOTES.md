@@ -3,6 +3,7 @@
 ## Open questions about the spec
 - **What is a duplicate among paths?** We take a row's whole path as its identity, as a file system does. So `a/x` and `b/x` are two sound rows, and `a/b/a` isn't a loop. If keys are meant to be unique across the whole tree in this form too, those would have to be faults.
 - **What should flattening do when keys aren't unique?** The spec only promises a round trip for unique keys. We refuse to write parent or path rows that couldn't be read back, and say which nodes clash. Depth rows are always written.
+- **Should walking trees notice a loop?** The spec only asks for loops in rows. Nodes that own their children can't form one, but ids can, and `from_trees` then goes on until memory runs out. Noticing it would take a walk that's given each node's key, or a limit on depth.
 
 ## Rules that must always hold
 1. A tree with unique keys comes back the same after it's flattened and rebuilt, in all three forms.

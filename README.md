@@ -57,7 +57,7 @@ The second is a method of the Outline. Any pair works, so rows can go straight t
 
 - `build` and `make_row` may fail, which ends the call with their failure. If `build` is a closure, name the result's type, as in `threads: List<Comment> = …`.
 - An Outline's `entries` lists each `item` with its `depth`, parents first.
-- A tree has to be finite. If your nodes are ids that might form a loop, read them as parent rows.
+- A tree has to be finite, since walking a loop goes on until memory runs out. If your nodes are ids that might form a loop, read them as parent rows.
 
 ## Faulty rows
 Each `from_…_rows` call fails with `Faulty { faults }` if anything is wrong. A fault names rows by their positions, from 0. `fault.rows()` lists them, and `"{fault}"` describes it.
@@ -70,7 +70,7 @@ Each `from_…_rows` call fails with `Faulty { faults }` if anything is wrong. A
 | `:skipped_depth(row, above)` | It's more than one level below `above`, the nearest earlier row that's shallower. If there's none, it's deeper than 0 |
 | `:negative_depth(row)`, `:empty_path(row)` | It has no place in any tree |
 
-To carry on with what's sound, write `salvage_` in place of `from_`. That returns the `sound` Outline, the `faults`, and the positions of the rows that are `left_out`. Those are the faulty rows and everything under them, except that the first of some duplicates is kept.
+To carry on with what's sound, write `salvage_` in place of `from_`. That returns the `sound` Outline, the `faults`, and the positions of the rows that are `left_out`. Those are the faulty rows and everything under them, except that the first of some duplicates is kept. With parent keys or paths, it gets the children of them all.
 
 `to_parent_rows` fails with `Faulty` too if two items share a key, and `to_path_rows` does if two siblings do, since those rows couldn't be read back. These faults give positions in `entries`. If your `make_row` can fail with `Faulty` as well, because it reads other rows, catch that inside it and fail with a type of your own. Otherwise nothing says whose rows are meant, and the compiler only allows `catch _`.
 
@@ -92,9 +92,10 @@ rules.stet defines what each form of rows means and what counts as a fault.
 - The package is generic, and a proof only covers the types that it's checked for. proved.stet has each call checked for one type of node or row, with text keys, with Int keys and with any functions. Other types are only checked as the demo and test/large.stet use them. To have a claim proved for your own types, put it on your function that calls the package.
 - What's said of results is for functions of yours that only compute an answer. It doesn't cover one that uses a port or edits what it captures.
 - A panic in your own functions isn't ruled out, and nor is running out of memory.
+- Hashing or comparing a key can exhaust the stack if the key is itself a deeply nested value, such as a whole subtree.
 - Walking trees isn't proved to end, since `children_of` could go on forever.
 
-Nothing is left to a check at run time.
+No rule relies on a check at run time. Your build may still keep a few of the package's index checks, which are proved never to fail, and list them as places that can panic.
 
 ## What's only tested
 - When your functions are called: those that read a node or a row once for each, in order, `build` once for each item, with children first and siblings in order, and `make_row` once for each, in order, and not at all if there are duplicates. The first failure of either ends the call, and is the one that you get.
