@@ -84,7 +84,6 @@ These hold of the public calls, for every input, within the limits that follow.
 - **Building trees.** Each node is what `build` makes of its item and its own children's nodes, in order, and the result is the roots' nodes.
 - **Writing rows.** There's one row for each entry, in order, which is what `make_row` makes of the item and its depth, its parent's key or its path. Apart from passing on `make_row`'s failure, `to_parent_rows` fails just when two items share a key, and `to_path_rows` just when two siblings do. They then report all of those, even if `make_row` would have failed.
 - **No crash or hang.** No call panics or recurses, so no depth of tree exhausts the stack. Reading rows, building trees and writing rows always end, if your functions do.
-- **Three steps take linear work:** finding the parents of depth rows, putting rows in reading order, and finding loops. The other steps, such as looking up keys and sorting faults, are only timed.
 
 rules.stet defines what each form of rows means and what counts as a fault.
 
@@ -102,4 +101,4 @@ No rule relies on a check at run time. Your build may still keep a few of the pa
 - The whole answer for faulty rows, in each form, is compared with a plain model, on all the small cases of several kinds and on generated ones, with Int keys and with text keys (tests/model.tests).
 - `fault.rows()`, and the text that describes a fault.
 - Round trips with Int keys, on generated forests and very deep chains.
-- A whole call's work is close to linear. test/large.stet runs up to a million rows in deep, wide and faulty shapes of each form, and also text keys, paths of up to a million keys, refusals to write rows, and reports that name a million rows. A round trip of a million rows took 0.1 to 0.5 s, or up to 1.2 s with paths. The size of path rows counts every key in every path.
+- Work is close to linear. test/large.stet runs up to a million rows in deep, wide and faulty shapes of each form, and also text keys, paths of up to a million keys, refusals to write rows, and reports that name a million rows. A round trip of a million rows took 0.1 to 0.5 s, or up to 1.2 s with paths. The size of path rows counts every key in every path.

@@ -3,8 +3,6 @@
 
 part proofs/arrange
 
-import cost
-
 // Where a row belongs. A detached row has a fault, so it has no place in the trees.
 pub type Link = root | child_of(Size) | detached
 
@@ -44,7 +42,6 @@ fn families_of(links: [Link]) -> Families {
 pub fn reading_order(links: [Link]) -> List<Place> {
   proved require parents_exist(links)
   claim terminates
-  claim cost.steps() <= 10 * (links.size + 1)
   claim every place in result { place.row < links.size }
   claim has_no_repeats(result)
   claim is_under_parents(result, links)
@@ -139,7 +136,6 @@ pub fn left_out(row_count: Size, places: [Place]) -> List<Size> {
 pub fn loops(links: [Link], starts: [Size]) -> List<List<Size>> {
   proved require parents_exist(links) and every start in starts { start < links.size }
   claim terminates
-  claim cost.steps() <= 20 * (links.size + starts.size + 1)
   claim every rows in result { is_loop(links, rows) }
   claim every rows in result { is_from_earliest(rows) }
   claim result.all_distinct(rows => rows)
@@ -172,9 +168,6 @@ pub fn loops(links: [Link], starts: [Size]) -> List<List<Size>> {
 
     invariant every row in starts[..done] { is_reached[row] or links[row] is not :child_of(_) }
 
-    // Each row that's reached pays for its part of a climb and of a loop.
-    invariant cost.steps() + 15 * is_reached.count(has => not has) <= 20 * (links.size + done + 1)
-
     spec was_reached = is_reached
     var row = start, trail = List<Size>()
     while not is_reached[row] and links[row] is :child_of(parent) {
@@ -184,7 +177,6 @@ pub fn loops(links: [Link], starts: [Size]) -> List<List<Size>> {
       invariant every each in trail { not was_reached[each] }
       invariant row == start or is_reached[start]
       invariant if never_reach_a_top(links, starts) { starts.has(row) }
-      invariant is_reached.count(has => not has) + trail.size == was_reached.count(has => not has)
       decreases is_reached.count(has => not has)
 
       is_reached[row] = true

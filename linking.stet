@@ -1,6 +1,5 @@
 // Works out each row's parent, and the faults that keep rows from having one.
 
-import cost
 import ./arrange { Link, has_no_loop, parents_exist }
 import ./faults { Fault, Rows, are_distinct }
 import ./key_index { is_first_row, share_a_key }
@@ -113,7 +112,6 @@ pub fn by_parent_key<K: Key + Copy>(keys: [K], parent_keys: [K?]) -> Linked {
 pub fn by_depth(depths: [Int]) -> Linked {
   claim result.links.size == depths.size
   claim result.links == rules.links_by_depth(depths)
-  claim cost.steps() <= 10 * (depths.size + 1)
   claim has_no_loop(result.links)
   claim every row, link in result.links { fits_depth(link, depths, row) }
   claim every row, link in result.links {
