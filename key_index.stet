@@ -39,6 +39,12 @@ pub fn of<K: Key + Copy>(keys: [K]) -> KeyIndex<K> {
   KeyIndex { first_rows, duplicates }
 }
 
+// Returns, for each row, the first row that has its key.
+pub fn first_row_of_each<K: Key + Copy>(keys: [K]) -> List<Size> {
+  first_rows = of(keys).first_rows
+  keys.map(key => first_rows[key])
+}
+
 pub fn refuse_duplicates<K: Key + Copy>(keys: [K]) fails Faulty {
   claim succeeds == every row in 0..keys.size { is_first_row(keys, row) }
   claim if fails Faulty { faults: report } { rules.is_report_of_duplicates(report, keys) }

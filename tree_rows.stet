@@ -11,13 +11,16 @@ must not panic
 import ./arrange
 import ./faults
 import ./linking
+import ./mending
 import ./outline
+import ./repair
 import ./rules
 import ./salvage
 
 pub type Outline<Item> = outline.Outline<Item>
 pub type Entry<Item> = outline.Entry<Item>
 pub type Salvage<Row> = salvage.Salvage<Row>
+pub type DepthRepair<Row> = repair.DepthRepair<Row>
 pub type Fault = faults.Fault
 pub type Faulty = faults.Faulty
 pub type Rows = faults.Rows
@@ -143,6 +146,21 @@ pub fn salvage_depth_rows<Row, K: Key + Copy>(
   salvage.of_rows(rows, linking.by_depth_with_keys(rows.map(depth_of), rows.map(key_of)))
 }
 
+// Like repair_unkeyed_depth_rows, but leaves out each duplicate other than the first, and gives its
+// children to the first.
+pub fn repair_depth_rows<Row, K: Key + Copy>(
+  rows: [Row],
+  key_of: fn(Row) -> K,
+  depth_of: fn(Row) -> Int,
+) -> DepthRepair<Row> {
+  from rows
+
+  depths = rows.map(depth_of)
+  keys = rows.map(key_of)
+  found = salvage.of_rows(rows, linking.by_depth_with_keys(depths, keys)).faults
+  repair.of_links(rows, mending.by_depth_with_keys(depths, keys), found)
+}
+
 // Like from_depth_rows, for rows that have no key or may repeat, as a screw does in a parts list.
 pub fn from_unkeyed_depth_rows<Row>(rows: [Row], depth_of: fn(Row) -> Int) -> Outline<Row>
     fails Faulty {
@@ -174,6 +192,16 @@ pub fn salvage_unkeyed_depth_rows<Row>(rows: [Row], depth_of: fn(Row) -> Int) ->
   claim result.faults.is_empty() == rules.are_sound_by_depth(depths)
 
   salvage.of_rows(rows, linking.by_depth(rows.map(depth_of)))
+}
+
+// Like salvage_unkeyed_depth_rows, but keeps every row. A row of depth 0 or less is a root. Any
+// other goes under the nearest earlier row that's shallower, or is a root if there's none.
+pub fn repair_unkeyed_depth_rows<Row>(rows: [Row], depth_of: fn(Row) -> Int) -> DepthRepair<Row> {
+  from rows
+
+  depths = rows.map(depth_of)
+  found = salvage.of_rows(rows, linking.by_depth(depths)).faults
+  repair.of_links(rows, mending.by_depth(depths), found)
 }
 
 // Reads rows that each have a path, which is the keys from a root down to the row itself. A parent

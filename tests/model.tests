@@ -1,6 +1,6 @@
 // Compares the package with a slow, plain model of the rules, on rows that are mostly faulty. The
 // model calls none of the package's code.
-import tree_rows { Fault, Faulty, Outline, Salvage }
+import tree_rows { DepthRepair, Fault, Faulty, Outline, Salvage }
 import ./samples { text_key }
 
 // What a reading of some rows comes to. `sound` has each sound row's position and depth, in order.
@@ -130,6 +130,51 @@ fn compare_depths<K: Key + Copy>(keys: [K], depths: [Int]) {
     keyed,
     () => listed(tree_rows.from_depth_rows(rows, at => keys[at], at => depths[at])),
   )
+
+  // Rows with no keys are repaired as if each had its own.
+  all_rows = tree_rows.repair_unkeyed_depth_rows(rows, at => depths[at])
+  expect_depth_repair(all_rows, unkeyed, rows, parents)
+  first_rows = tree_rows.repair_depth_rows(rows, at => keys[at], at => depths[at])
+  expect_depth_repair(first_rows, keyed, keys, parents)
+}
+
+// `above` has the nearest earlier row that's shallower, for each row that's deeper than 0.
+fn expect_depth_repair<K: Key + Copy>(
+  repair: DepthRepair<Int>,
+  salvage: Salvage<Int>,
+  keys: [K],
+  above: [Int?],
+) {
+  is_left_out = List.filled_by(keys.size, row => keys[..row].has(keys[row]))
+  parents: List<Int?> = above.map(row => keys.find(keys[try row]))
+  repaired = listed(repair.outline())
+  expect repaired == descendants(none, 0, parents, is_left_out)
+  expect repair.left_out.map(row => Int(row)) == positions(keys.size).filter(at => is_left_out[at])
+  expect repair.faults == salvage.faults
+  expect_undisturbed(repaired.map(place => (place.0, place.1)), salvage)
+
+  written = repair.outline().to_depth_rows((row, depth) => (row, depth))
+  back = tree_rows.from_depth_rows(written, row => keys[row.0], row => row.1)
+  expect back.to_depth_rows((row, depth) => (row.0, Int(depth))) == repaired
+}
+
+// Each row that the salvage keeps has to have the same parent in `repaired`, and the same order
+// among those rows. A stand-in has no row.
+fn expect_undisturbed(repaired: [(Int?, Int)], salvage: Salvage<Int>) {
+  sound: List<(Int?, Int)> = listed(salvage.sound).map(place => (place.0, place.1))
+  kept = with_parents(repaired).filter(pair => sound.any(place => place.0 == pair.0))
+  expect kept == with_parents(sound)
+  if salvage.faults.is_empty() { expect repaired == sound }
+}
+
+// Pairs each row with its parent's row and depth, if it has a parent.
+fn with_parents(places: [(Int?, Int)]) -> List<(Int?, (Int?, Int)?)> {
+  List.filled_by(places.size, at => {
+    (
+      places[at].0,
+      places[..at].find_last_where(above => above.1 < places[at].1).map(i => places[i]),
+    )
+  })
 }
 
 fn compare_paths<K: Key + Copy>(paths: [List<K>]) {
