@@ -105,6 +105,22 @@ pub fn reading_order(links: [Link]) -> List<Place> {
   }
 }
 
+// Like reading_order, but siblings are ordered by their ranks.
+pub fn ranked_reading_order(links: [Link], ranks: [Size]) -> List<Place> {
+  // The rows are numbered again in order of rank, and get their own numbers back at the end.
+  var by_rank = List.filled_by(links.size, row => Size(row))
+  by_rank.sort_by_int(row => ranks[row])
+  var numbers = List<Size>.filled(links.size, 0)
+  for number, row in by_rank { numbers[row] = number }
+
+  places = reading_order(by_rank.map(row => renumbered(links[row], numbers)))
+  places.map(place => Place { row: by_rank[place.row], depth: place.depth })
+}
+
+fn renumbered(link: Link, numbers: [Size]) -> Link {
+  if link is :child_of(parent) { :child_of(numbers[parent]) } else { link }
+}
+
 // Returns the rows that have no place, in order.
 pub fn left_out(row_count: Size, places: [Place]) -> List<Size> {
   proved require has_no_repeats(places) and every place in places { place.row < row_count }

@@ -1,8 +1,58 @@
 // Works out where a repair puts each row. Like linking.stet, this only deals in rows' positions.
 
 import ./arrange { Link }
+import ./faults { Fault }
 import ./key_index
 import ./linking
+
+// A row's position, or a stand-in's key and the position of the earliest kept row that needs it.
+pub type Slot<K> = row(Size) | stand_in(K, Size)
+
+// There's a link for each slot, and `:child_of` names another slot.
+pub data Plan<K> { slots: List<Slot<K>>, links: List<Link>, left_out: List<Size> }
+
+pub fn Slot.position<K>(self) -> Size {
+  match self {
+    :row(row) | :stand_in(_, row) => row
+  }
+}
+
+// Each row has the slot at its own position, and the stand-ins come after them all. `links` are the
+// rows' own, with any loops cut.
+pub fn by_parent_key<K: Key + Copy>(
+  keys: [K],
+  parent_keys: [K?],
+  take links: List<Link>,
+) -> Plan<K> {
+  firsts = key_index.first_row_of_each(keys)
+  var slots = List.filled_by(keys.size, row => Slot<K>.row(row))
+  var stand_ins = Map<K, Size>(), left_out = List<Size>()
+  for row in 0..keys.size {
+    if firsts[row] != row {
+      left_out.push(row)
+    } else if links[row] is :detached and parent_keys[row] is some(missing) {
+      slot = stand_ins.get_or_insert(missing, slots.size)
+      if slot == slots.size {
+        slots.push(:stand_in(missing, row))
+        links.push(:root)
+      }
+
+      links[row] = :child_of(slot)
+    }
+  }
+
+  Plan { slots, links, left_out }
+}
+
+// Makes a root of the earliest row of each loop that's in `faults`.
+pub fn cut_loops(links: [Link], faults: [Fault]) -> List<Link> {
+  var cut = copy links
+  for fault in faults {
+    if fault is :parent_loop(rows) { cut[rows[0]] = :root }
+  }
+
+  cut
+}
 
 // Links the rows whose depths are faulty too, so that none is detached.
 pub fn by_depth(depths: [Int]) -> List<Link> {

@@ -20,6 +20,8 @@ import ./salvage
 pub type Outline<Item> = outline.Outline<Item>
 pub type Entry<Item> = outline.Entry<Item>
 pub type Salvage<Row> = salvage.Salvage<Row>
+pub type Repair<Row, K> = repair.Repair<Row, K>
+pub type Member<Row, K> = repair.Member<Row, K>
 pub type DepthRepair<Row> = repair.DepthRepair<Row>
 pub type Fault = faults.Fault
 pub type Faulty = faults.Faulty
@@ -97,6 +99,21 @@ pub fn salvage_parent_rows<Row, K: Key + Copy>(
   claim result.faults.is_empty() == rules.are_sound_by_key(keys, parent_keys)
 
   salvage.of_rows(rows, linking.by_parent_key(rows.map(key_of), rows.map(parent_of)))
+}
+
+// Like salvage_parent_rows, but only leaves out the duplicates other than the first. Each missing
+// parent gets a stand-in, which is a root, and each loop's earliest row becomes a root.
+pub fn repair_parent_rows<Row, K: Key + Copy>(
+  rows: [Row],
+  key_of: fn(Row) -> K,
+  parent_of: fn(Row) -> K?,
+) -> Repair<Row, K> {
+  keys = rows.map(key_of)
+  parent_keys = rows.map(parent_of)
+  linked = linking.by_parent_key(keys, parent_keys)
+  found = salvage.of_rows(rows, linked).faults
+  plan = mending.by_parent_key(keys, parent_keys, mending.cut_loops(linked.links, found))
+  repair.of_plan(rows, plan, found)
 }
 
 // Reads rows in outline order, where a root has depth 0 and each row comes after its parent, one

@@ -1,6 +1,6 @@
 // Compares the package with a slow, plain model of the rules, on rows that are mostly faulty. The
 // model calls none of the package's code.
-import tree_rows { DepthRepair, Fault, Faulty, Outline, Salvage }
+import tree_rows { DepthRepair, Fault, Faulty, Member, Outline, Repair, Salvage }
 import ./samples { text_key }
 
 // What a reading of some rows comes to. `sound` has each sound row's position and depth, in order.
@@ -105,6 +105,88 @@ fn compare_parents<K: Key + Copy>(keys: [K], parent_keys: [K?]) {
   expect_strict(
     found,
     () => listed(tree_rows.from_parent_rows(rows, at => keys[at], at => parent_keys[at])),
+  )
+
+  repair = tree_rows.repair_parent_rows(rows, at => keys[at], at => parent_keys[at])
+  expect_repair(repair, found, model_parent_repair(keys, parent_keys, faults))
+
+  written = repair.outline().to_parent_rows(
+    member => key_of(member, at => keys[at]),
+    (member, parent) => (key_of(member, at => keys[at]), parent),
+  )
+  back = tree_rows.from_parent_rows(written, row => row.0, row => row.1)
+  expect back.to_depth_rows((row, depth) => (row.0, depth))
+    == repair.outline().to_depth_rows((member, depth) => (key_of(member, at => keys[at]), depth))
+}
+
+// A kept row or a stand-in. Its name is its key or its path, and only a stand-in has `missing`.
+data Node<K, Name> { name: Name, parent: Name?, position: Int, missing: K? = none }
+
+fn model_parent_repair<K: Key + Copy>(
+  keys: [K],
+  parent_keys: [K?],
+  faults: [Fault],
+) -> List<Node<K, K>> {
+  var nodes = List<Node<K, K>>()
+  for row, key in keys {
+    if keys[..row].has(key) { continue }
+    is_cut = faults.any(fault => fault is :parent_loop(rows) and rows.min() == row)
+    parent: K? = if is_cut { none } else { parent_keys[row] }
+    nodes.push(Node { name: key, parent, position: row })
+    if parent is some(name) and not keys.has(name) and not nodes.any(node => node.name == name) {
+      nodes.push(Node { name, parent: none, position: row, missing: name })
+    }
+  }
+
+  nodes
+}
+
+// Returns the position, the stand-in's key and the depth of each node under `parent`.
+fn nodes_under<K: Key + Copy, Name: Key + Copy>(
+  parent: Name?,
+  depth: Int,
+  nodes: [Node<K, Name>],
+) -> List<(Int, K?, Int)> {
+  var found = List<(Int, K?, Int)>()
+  for node in nodes.filter(each => each.parent == parent).sorted_by(each => each.position) {
+    found.push((node.position, node.missing, depth))
+    found.append(nodes_under(some(node.name), depth + 1, nodes))
+  }
+
+  found
+}
+
+fn key_of<K: Copy>(member: Member<Int, K>, row_key: fn(Int) -> K) -> K {
+  match member {
+    :row(row) => row_key(row)
+    :stand_in(key, _) => key
+  }
+}
+
+fn expect_repair<K: Key + Copy, Name: Key + Copy>(
+  repair: Repair<Int, K>,
+  salvage: Salvage<Int>,
+  model: [Node<K, Name>],
+) {
+  repaired: List<(Int, K?, Int)> = repair.outline().to_depth_rows((member, depth) => match member {
+    :row(row) => (Int(row), none, Int(depth))
+    :stand_in(key, row) => (Int(row), some(key), Int(depth))
+  })
+
+  expect repaired == nodes_under(none, 0, model) and repaired.size == model.size
+  expect repair.faults == salvage.faults
+
+  // Each row is either kept or left out, and no stand-in is a leaf.
+  kept = repaired.filter(place => place.1 is none).map(place => place.0)
+  rows = positions(salvage.sound.entries.size + salvage.left_out.size)
+  expect repair.left_out.map(row => Int(row)) == rows.filter(row => not kept.has(row))
+  for at, place in repaired {
+    if place.1 is not none { expect repaired[at + 1].2 > place.2 }
+  }
+
+  expect_undisturbed(
+    repaired.map(place => (if place.1 is none { some(place.0) } else { none }, place.2)),
+    salvage,
   )
 }
 

@@ -1,8 +1,66 @@
-// Repairs of faulty rows. Trees are written as `a[b, c], d`, with children in brackets.
-import tree_rows
+// Repairs of faulty rows. Trees are written as `a[b, c], d`, with children in brackets. `x*1` is a
+// stand-in with the key x, which row 1 is the first to need.
+import tree_rows { Member, Repair }
 
 fn with_children(name: Str, children: [Text]) -> Text {
   if children.is_empty() { name } else { "{name}[{children.join(", ")}]" }
+}
+
+// Rows with parent keys are written as `b:a`, or as `a:-` for a root.
+fn key_of(row: Str) -> Str { row.cut(':').0 }
+
+fn parent_of(row: Str) -> Str? {
+  parent = try row.cut(':').1
+  if parent == "-" { none } else { parent }
+}
+
+fn name_of(member: Member<Str, Str>) -> Str {
+  match member {
+    :row(row) => key_of(row)
+    :stand_in(key, _) => key
+  }
+}
+
+fn drawn(repair: Repair<Str, Str>) -> Text {
+  trees: List<Text> = repair.outline().to_trees((member, children) => {
+    mark = if member is :stand_in(_, row) { "*{row}" } else { "" }
+    with_children("{name_of(member)}{mark}", children)
+  })
+
+  trees.join(", ")
+}
+
+test "each missing parent gets one stand-in, ordered by the first row that needs it" {
+  rows = "a:- e:x b:- f:e g:x h:y".words().list()
+  repair = tree_rows.repair_parent_rows(rows, key_of, parent_of)
+  expect drawn(repair) == "a, x*1[e[f], g], b, y*5[h]"
+  expect repair.faults == [:orphan(1), :orphan(4), :orphan(5)]
+  expect repair.left_out == []
+
+  written = repair.outline()
+    .to_parent_rows(name_of, (member, parent) => "{name_of(member)}:{parent else "-"}")
+  expect written.join(" ") == "a:- x:- e:x f:e g:x b:- y:- h:y"
+}
+
+test "a loop is cut at its earliest row" {
+  rows = "d:b r:- b:c c:b s:s".words().list()
+  repair = tree_rows.repair_parent_rows(rows, key_of, parent_of)
+  expect drawn(repair) == "r, b[d, c], s"
+  expect repair.faults == [:parent_loop([2, 3]), :parent_loop([4])]
+  expect repair.left_out == []
+}
+
+test "a row that's left out causes no stand-in" {
+  rows = "a:- b:a b:x c:b".words().list()
+  repair = tree_rows.repair_parent_rows(rows, key_of, parent_of)
+  expect drawn(repair) == "a[b[c]]"
+  expect repair.faults == [:duplicate([1, 2]), :orphan(2)]
+  expect repair.left_out == [2]
+}
+
+test "a row that's left out doesn't give a stand-in its position" {
+  rows = "a:- a:x b:- c:x".words().list()
+  expect drawn(tree_rows.repair_parent_rows(rows, key_of, parent_of)) == "a, b, x*3[c]"
 }
 
 test "every depth gets a place, and the depths are then those of the trees" {
