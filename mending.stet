@@ -54,6 +54,36 @@ pub fn cut_loops(links: [Link], faults: [Fault]) -> List<Link> {
   cut
 }
 
+// Gives a slot to each path that a row has or passes through. It's a stand-in until a row turns up
+// for it.
+pub fn by_path<K: Key + Copy>(paths: [List<K>]) -> Plan<K> {
+  var slots = List<Slot<K>>(), links = List<Link>(), left_out = List<Size>()
+
+  // A slot is found by its parent and its last key. Looking up each ancestor by its whole path
+  // would take work that grows with the square of a path's size.
+  var known = Map<(Link, K), Size>()
+  for row, path in paths {
+    var link = Link.root
+    for key in path {
+      slot = known.get_or_insert((link, key), slots.size)
+      if slot == slots.size {
+        slots.push(:stand_in(key, row))
+        links.push(link)
+      }
+
+      link = :child_of(slot)
+    }
+
+    if link is :child_of(own) and slots[own] is :stand_in(_, _) {
+      slots[own] = :row(row)
+    } else {
+      left_out.push(row)
+    }
+  }
+
+  Plan { slots, links, left_out }
+}
+
 // Links the rows whose depths are faulty too, so that none is detached.
 pub fn by_depth(depths: [Int]) -> List<Link> {
   linked = linking.by_depth(depths)

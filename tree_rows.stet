@@ -252,3 +252,14 @@ pub fn salvage_path_rows<Row, K: Key + Copy>(
 
   salvage.of_rows(rows, linking.by_path(rows.map(path_of)))
 }
+
+// Like salvage_path_rows, but only leaves out empty paths and the duplicates other than the first.
+// Each missing ancestor, at every level, gets a stand-in, whose key is the last one of its path.
+pub fn repair_path_rows<Row, K: Key + Copy>(
+  rows: [Row],
+  path_of: fn(Row) -> List<K>,
+) -> Repair<Row, K> {
+  paths = rows.map(path_of)
+  found = salvage.of_rows(rows, linking.by_path(paths)).faults
+  repair.of_plan(rows, mending.by_path(paths), found)
+}

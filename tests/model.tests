@@ -274,6 +274,40 @@ fn compare_paths<K: Key + Copy>(paths: [List<K>]) {
   found = tree_rows.salvage_path_rows(rows, at => paths[at])
   expect_salvage(found, model_reading(parents, faults))
   expect_strict(found, () => listed(tree_rows.from_path_rows(rows, at => paths[at])))
+
+  repair = tree_rows.repair_path_rows(rows, at => paths[at])
+  expect_repair(repair, found, model_path_repair(paths))
+
+  outline = repair.outline()
+  keys = outline.entries.map(entry => key_of(entry.item, at => paths[at][paths[at].size - 1]))
+  written = outline.to_path_rows(
+    member => key_of(member, at => paths[at][paths[at].size - 1]),
+    (_, path) => path,
+  )
+  back = tree_rows.from_path_rows(written, path => path)
+  expect back.entries.map(entry => entry.item[entry.item.size - 1]) == keys
+  expect back.to_depth_rows((_, depth) => depth) == outline.to_depth_rows((_, depth) => depth)
+  for at, entry in outline.entries {
+    if entry.item is :row(row) { expect written[at] == paths[row] }
+  }
+}
+
+fn model_path_repair<K: Key + Copy>(paths: [List<K>]) -> List<Node<K, List<K>>> {
+  var nodes = List<Node<K, List<K>>>()
+  for row, path in paths {
+    if paths[..row].has(path) { continue }
+    for size in 1..=path.size {
+      name = path[..size].list()
+      parent: List<K>? = if size > 1 { path[..size - 1].list() } else { none }
+      if size == path.size {
+        nodes.push(Node { name, parent, position: row })
+      } else if not paths.has(name) and not nodes.any(node => node.name == name) {
+        nodes.push(Node { name, parent, position: row, missing: path[size - 1] })
+      }
+    }
+  }
+
+  nodes
 }
 
 // Calls `visit` with every list of `size` numbers that are below `limit`.

@@ -1,6 +1,6 @@
 // Repairs of faulty rows. Trees are written as `a[b, c], d`, with children in brackets. `x*1` is a
 // stand-in with the key x, which row 1 is the first to need.
-import tree_rows { Member, Repair }
+import tree_rows { Faulty, Member, Repair }
 
 fn with_children(name: Str, children: [Text]) -> Text {
   if children.is_empty() { name } else { "{name}[{children.join(", ")}]" }
@@ -14,9 +14,13 @@ fn parent_of(row: Str) -> Str? {
   if parent == "-" { none } else { parent }
 }
 
+fn path_of(row: Str) -> List<Str> {
+  if row.is_empty() { [] } else { row.split('/').list() }
+}
+
 fn name_of(member: Member<Str, Str>) -> Str {
   match member {
-    :row(row) => key_of(row)
+    :row(row) => row.cut_last('/').1 else key_of(row)
     :stand_in(key, _) => key
   }
 }
@@ -61,6 +65,31 @@ test "a row that's left out causes no stand-in" {
 test "a row that's left out doesn't give a stand-in its position" {
   rows = "a:- a:x b:- c:x".words().list()
   expect drawn(tree_rows.repair_parent_rows(rows, key_of, parent_of)) == "a, b, x*3[c]"
+}
+
+test "each missing folder gets a stand-in, unless it has a row anywhere" {
+  rows = ["src/ui/menu", "docs/intro", "src/main", "docs", "", "src/ui/bar", "src/main"]
+  repair = tree_rows.repair_path_rows(rows, path_of)
+  expect drawn(repair) == "src*0[ui*0[menu, bar], main], docs[intro]"
+  expect repair.faults
+    == [:orphan(0), :orphan(2), :duplicate([2, 6]), :empty_path(4), :orphan(5), :orphan(6)]
+  expect repair.left_out == [4, 6]
+}
+
+test "stand-ins with different paths may share a key" {
+  rows = ["a/x/f", "a/y/x/f"]
+  repair = tree_rows.repair_path_rows(rows, path_of)
+  expect drawn(repair) == "a*0[x*0[f], y*1[x*1[f]]]"
+  expect repair.outline().to_path_rows(name_of, (_, path) => path.join("/"))
+    == ["a", "a/x", "a/x/f", "a/y", "a/y/x", "a/y/x/f"]
+  expect repair.outline().to_parent_rows(name_of, (_, parent) => parent) fails Faulty {
+    faults: [:duplicate([1, 4]), :duplicate([2, 5])],
+  }
+}
+
+test "a row that's no orphan needs the stand-ins above its parent, which keeps its own position" {
+  rows = ["a/b/c", "z", "a/d", "a/b"]
+  expect drawn(tree_rows.repair_path_rows(rows, path_of)) == "a*0[d, b[c]], z"
 }
 
 test "every depth gets a place, and the depths are then those of the trees" {
