@@ -1,7 +1,7 @@
 // Runs a million rows through each conversion, in the shapes that would be slowest or deepest, and
 // prints the times. Work that grew with the square of the rows would take hours.
 import random
-import tree_rows { Fault, Faulty, Outline, Salvage }
+import tree_rows { Fault, Faulty, Outline, Repair, Salvage }
 
 const size = 1_000_000
 
@@ -141,6 +141,124 @@ fn many_faulty_paths() {
   faulty_paths("paths under an orphan", under_orphan, 1, size)
 }
 
+// What a repair comes to, once it's written with depths.
+data Repaired { items: Int, deepest: Int, faults: Int, left_out: Int = 0 }
+
+fn summary<Item>(outline: Outline<Item>, faults: [Fault], left_out: [Size]) -> Repaired {
+  depths = outline.to_depth_rows((_, depth) => Int(depth))
+  Repaired {
+    items: depths.size,
+    deepest: depths.max() else 0,
+    faults: faults.size,
+    left_out: left_out.size,
+  }
+}
+
+fn repaired(name: Str, rows: [Row], expected: Repaired) {
+  timed("repairing {name}", () => {
+    repair = tree_rows.repair_parent_rows(rows, row => row.key, row => row.parent)
+    check(summary(repair.outline(), repair.faults, repair.left_out) == expected, name)
+  })
+}
+
+fn repaired_paths(name: Str, paths: [List<Int>], expected: Repaired) {
+  timed("repairing {name}", () => {
+    repair = tree_rows.repair_path_rows(paths, path => path)
+    check(summary(repair.outline(), repair.faults, repair.left_out) == expected, name)
+  })
+}
+
+// Each row is a key and a depth.
+fn repaired_depths(name: Str, row_at: fn(Int) -> (Int, Int), expected: Repaired) {
+  rows = List.filled_by(size, row_at)
+  timed("repairing {name}", () => {
+    repair = tree_rows.repair_depth_rows(rows, row => row.0, row => row.1)
+    check(summary(repair.outline(), repair.faults, repair.left_out) == expected, name)
+  })
+}
+
+fn one_long_path() {
+  paths = [List.filled_by(size, at => at)]
+  timed("repairing a path of a million keys", () => {
+    repair = tree_rows.repair_path_rows(paths, path => path)
+    are_right = repair.outline().to_depth_rows((member, depth) => match member {
+      :stand_in(key, row) => key == depth and row == 0 and depth < size - 1
+      :row(_) => depth == size - 1
+    })
+
+    check(are_right == List.filled(size, true), "a chain of stand-ins")
+    check(repair.faults == [:orphan(0)] and repair.left_out.is_empty(), "one orphan")
+  })
+}
+
+fn repairs() {
+  half = size / 2
+  repaired("one loop", rows_by(key => (key + 1) % size), Repaired {
+    items: size,
+    deepest: size - 1,
+    faults: 1,
+  })
+
+  repaired("only loops", rows_by(key => key), Repaired { items: size, deepest: 0, faults: size })
+  repaired("a chain under an orphan", rows_by(key => key + 1), Repaired {
+    items: size + 1,
+    deepest: size,
+    faults: 1,
+  })
+
+  repaired("two orphans for each missing parent", rows_by(key => -1 - key % half), Repaired {
+    items: size + half,
+    deepest: 1,
+    faults: size,
+  })
+
+  repaired("one key", List.filled(size, Row { key: 0, parent: -1 }), Repaired {
+    items: 2,
+    deepest: 1,
+    faults: size + 1,
+    left_out: size - 1,
+  })
+
+  repaired_depths("rising depths", at => (at, 2 * at + 1), Repaired {
+    items: size,
+    deepest: size - 1,
+    faults: size,
+  })
+
+  repaired_depths("falling depths", at => (at, size - at), Repaired {
+    items: size,
+    deepest: 0,
+    faults: size,
+  })
+
+  repaired_depths("a chain with each key twice", at => (at / 2, at), Repaired {
+    items: half,
+    deepest: half - 1,
+    faults: half,
+    left_out: half,
+  })
+
+  one_long_path()
+  repaired_paths("one very long path, repeated", List.filled(8, List.filled(size, 0)), Repaired {
+    items: size,
+    deepest: size - 1,
+    faults: 9,
+    left_out: 7,
+  })
+
+  repaired_paths("only orphaned paths", List.filled_by(size, at => [at, 0]), Repaired {
+    items: 2 * size,
+    deepest: 1,
+    faults: size,
+  })
+
+  repaired_paths(
+    "folders after their files",
+    List.filled_by(size, at => if at < half { [0, at, 0] } else { [0, size - 1 - at] }),
+    Repaired { items: size + 1, deepest: 2, faults: half },
+  )
+}
+
 // Returns the faults that `write` is refused with.
 fn refusal(write: fn() -> List<Int> fails Faulty) -> List<Fault> {
   _ = write() catch Faulty { faults } { return faults }
@@ -237,6 +355,7 @@ fn main() {
   repeated_depth_keys()
   long_paths()
   many_faulty_paths()
+  repairs()
   large_reports()
   text_keys(rows_by(key => if key >= 1000 { key % 1000 } else { none }))
 }

@@ -79,3 +79,29 @@ test "each row is read once by each function, in row order, even if it's faulty"
   expect places == rows
   expect keys == if form is :parents | :depths { rows.list() } else { [] }
 }
+
+test "a repair reads each row once with each function too, in row order" {
+  rows = [7, 0, 7, -1, 1]
+  var keys = List<Int>(), places = List<Int>()
+  form = each(Form.all)
+  faults = match form {
+    :parents => tree_rows.repair_parent_rows(
+      rows,
+      row => note(edit keys, row),
+      row => 2 * note(edit places, row),
+    ).faults
+    :depths => tree_rows.repair_depth_rows(
+      rows,
+      row => note(edit keys, row),
+      row => 2 * note(edit places, row),
+    ).faults
+    :unkeyed_depths =>
+      tree_rows.repair_unkeyed_depth_rows(rows, row => 2 * note(edit places, row)).faults
+    :paths =>
+      tree_rows.repair_path_rows(rows, row => List.filled(note(edit places, row), row)).faults
+  }
+
+  expect not faults.is_empty()
+  expect places == rows
+  expect keys == if form is :parents | :depths { rows.list() } else { [] }
+}

@@ -122,3 +122,14 @@ test "with depths, a later duplicate's children go to the first" {
   expect repair.faults == [:duplicate([1, 3])]
   expect repair.left_out == [3]
 }
+
+unique type Ticket { id: Int?, parent: Int?? }
+
+test "rows needn't be copyable, and a stand-in's key may be none" {
+  rows = [Ticket { id: 1, parent: some(none) }]
+  repair = tree_rows.repair_parent_rows(rows, row => row.id, row => row.parent)
+  expect repair.outline().entries is [first, second]
+    and first.item is :stand_in(none, 0)
+    and second.item is :row(ticket)
+    and ticket.id == 1
+}
