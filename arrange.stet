@@ -323,6 +323,13 @@ pub spec fn has_no_loop(links: [Link]) -> Bool {
   every rows: List<Size> { not is_loop(links, rows) }
 }
 
+// Whether each row that isn't detached has a root above it, or is one.
+pub spec fn are_trees(links: [Link]) -> Bool {
+  has_no_loop(links) and every link in links {
+    if link is :child_of(parent) { parent < links.size and links[parent] is not :detached }
+  }
+}
+
 // Whether the first of these rows is the earliest, and none is listed twice.
 pub spec fn is_from_earliest(rows: [Size]) -> Bool {
   rows.all_distinct(row => row) and every row in rows { rows[0] <= row }

@@ -41,6 +41,11 @@ pub fn of<K: Key + Copy>(keys: [K]) -> KeyIndex<K> {
 
 // Returns, for each row, the first row that has its key.
 pub fn first_row_of_each<K: Key + Copy>(keys: [K]) -> List<Size> {
+  claim result.size == keys.size
+  claim every row, first in result {
+    first <= row and is_first_row(keys, first) and keys[first] == keys[row]
+  }
+
   first_rows = of(keys).first_rows
   keys.map(key => first_rows[key])
 }

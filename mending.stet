@@ -1,9 +1,11 @@
 // Works out where a repair puts each row. Like linking.stet, this only deals in rows' positions.
 
-import ./arrange { Link }
+import ./arrange { Link, are_trees }
 import ./faults { Fault }
 import ./key_index
 import ./linking
+import ./repair_rules
+import ./rules
 
 // A row's position, or a stand-in's key and the position of the earliest kept row that needs it.
 pub type Slot<K> = row(Size) | stand_in(K, Size)
@@ -86,9 +88,24 @@ pub fn by_path<K: Key + Copy>(paths: [List<K>]) -> Plan<K> {
 
 // Links the rows whose depths are faulty too, so that none is detached.
 pub fn by_depth(depths: [Int]) -> List<Link> {
+  claim result.size == depths.size
+  claim result == repair_rules.links_by_depth(depths)
+  claim every row, link in result {
+    link is :root or (link is :child_of(parent) and parent < row)
+  }
+
+  claim are_trees(result)
+
   linked = linking.by_depth(depths)
   var links = copy linked.links
-  for fault in linked.faults {
+  for done, fault in linked.faults {
+    invariant links.size == depths.size
+    invariant every row, link in links {
+      link == repair_rules.links_by_depth(depths)[row] or any at in done..linked.faults.size {
+        rules.is_depth_fault(linked.faults[at], depths, row)
+      }
+    }
+
     if fault is :skipped_depth(row, some(above)) {
       links[row] = :child_of(above)
     } else if fault is :skipped_depth(row, none) | :negative_depth(row) {
@@ -96,12 +113,19 @@ pub fn by_depth(depths: [Int]) -> List<Link> {
     }
   }
 
+  proof arrange.ranks_rule_out_loops(links, range_list(0, links.size))
   links
 }
 
 // Detaches each later duplicate, and gives its children to the first row with its key.
 pub fn by_depth_with_keys<K: Key + Copy>(depths: [Int], keys: [K]) -> List<Link> {
   require keys.size == depths.size
+  claim result.size == depths.size
+  claim result == repair_rules.links_by_depth_and_key(depths, keys)
+  claim every row, link in result { (link is :detached) != key_index.is_first_row(keys, row) }
+  claim are_trees(result) by {
+    arrange.ranks_rule_out_loops(result, range_list(0, result.size))
+  }
 
   links = by_depth(depths)
   firsts = key_index.first_row_of_each(keys)

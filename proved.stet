@@ -6,7 +6,7 @@ import ./arrange
 import ./key_index { is_first_row }
 import ./outline as outlines { families_join, family, is_below_parent, keeps_rows, no_family }
 import ./rules { are_unique }
-import ./tree_rows { Faulty, Outline }
+import ./tree_rows { DepthRepair, Faulty, Outline }
 
 // The package's first promise is that trees with unique keys come back the same, in all three
 // forms. Each `by_` function makes the calls that a user would.
@@ -206,4 +206,35 @@ pub fn make_any_int_path_rows(
   make_row: fn(Record, take List<Int>) -> Record fails Rejected,
 ) -> List<Record> fails Rejected | Faulty {
   outline.to_path_rows(key_of, make_row)
+}
+
+// The repairs, for text keys and for Int keys.
+
+pub fn repair_any_unkeyed_depth_rows(
+  rows: [Record],
+  depth_of: fn(Record) -> Int,
+) -> DepthRepair<Record> {
+  from rows
+
+  tree_rows.repair_unkeyed_depth_rows(rows, depth_of)
+}
+
+pub fn repair_any_depth_rows(
+  rows: [Record],
+  key_of: fn(Record) -> Text,
+  depth_of: fn(Record) -> Int,
+) -> DepthRepair<Record> {
+  from rows
+
+  tree_rows.repair_depth_rows(rows, key_of, depth_of)
+}
+
+pub fn repair_any_int_depth_rows(
+  rows: [Record],
+  key_of: fn(Record) -> Int,
+  depth_of: fn(Record) -> Int,
+) -> DepthRepair<Record> {
+  from rows
+
+  tree_rows.repair_depth_rows(rows, key_of, depth_of)
 }

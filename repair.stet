@@ -54,12 +54,36 @@ pub type DepthRepair<Row> {
   pub left_out: List<Size>,
 }
 
-pub fn DepthRepair.outline<Row>(self) -> read Outline<Row> { @repaired }
+pub fn DepthRepair.outline<Row>(self) -> read Outline<Row> {
+  claim identical(result, @repaired)
+
+  @repaired
+}
 
 pub fn of_links<Row>(rows: [Row], links: [Link], take faults: List<Fault>) -> DepthRepair<Row> {
   from rows
+  proved require links.size == rows.size and arrange.are_trees(links)
+  claim result.follows(rows, links) and result.faults == old faults
+  claim every row, link in links { result.left_out.has(row) == (link is :detached) }
+  claim result.outline().entries.size + result.left_out.size == rows.size
+  claim if result.left_out.is_empty() { result.outline().follows(rows, links) }
 
   places = arrange.reading_order(links)
+  proof arrange.trees_are_placed(links, places)
   left_out = arrange.left_out(rows.size, places)
   DepthRepair { repaired: outline.of_places(rows, places), faults, left_out }
+}
+
+// The claims are written in these terms.
+
+// Whether the outline has each row once, under the parent that `links` gives it and with siblings
+// in row order, apart from those in `left_out`, which is in order.
+pub spec fn DepthRepair.follows<Row>(self, rows: [Row], links: [Link]) -> Bool {
+  arrange.is_ascending(@left_out)
+    and (every row in @left_out { row < rows.size })
+    and any places: List<Place> {
+      @repaired.lists(rows, places)
+        and arrange.is_reading_order(places, links)
+        and every row in 0..rows.size { @left_out.has(row) != arrange.is_placed(places, row) }
+    }
 }

@@ -222,7 +222,7 @@ pub spec fn is_path_fault<K: Equal + Exact>(fault: Fault, paths: [List<K>]) -> B
 
 // Every form.
 
-spec fn link_to(parent: Int?) -> Link {
+pub spec fn link_to(parent: Int?) -> Link {
   if parent is some(row) and Size.of(row) is some(found) { :child_of(found) } else { :detached }
 }
 

@@ -14,6 +14,7 @@ import ./linking
 import ./mending
 import ./outline
 import ./repair
+import ./repair_rules
 import ./rules
 import ./salvage
 
@@ -171,6 +172,18 @@ pub fn repair_depth_rows<Row, K: Key + Copy>(
   depth_of: fn(Row) -> Int,
 ) -> DepthRepair<Row> {
   from rows
+  spec all_keys = rows.map(key_of)
+  spec all_depths = rows.map(depth_of)
+  spec links = repair_rules.links_by_depth_and_key(all_depths, all_keys)
+  claim terminates
+  claim result.follows(rows, links)
+  claim repair_rules.are_later_duplicates(result.left_out, all_keys)
+  claim result.faults == salvage_depth_rows(rows, key_of, depth_of).faults
+  claim if result.faults.is_empty() {
+    identical(result.outline().items(), rows) and result.outline().depths() == all_depths
+  } by {
+    outline.keeps_rows(result.outline(), rows, links, all_depths)
+  }
 
   depths = rows.map(depth_of)
   keys = rows.map(key_of)
@@ -215,6 +228,16 @@ pub fn salvage_unkeyed_depth_rows<Row>(rows: [Row], depth_of: fn(Row) -> Int) ->
 // other goes under the nearest earlier row that's shallower, or is a root if there's none.
 pub fn repair_unkeyed_depth_rows<Row>(rows: [Row], depth_of: fn(Row) -> Int) -> DepthRepair<Row> {
   from rows
+  spec all_depths = rows.map(depth_of)
+  spec links = repair_rules.links_by_depth(all_depths)
+  claim terminates
+  claim result.follows(rows, links) and result.left_out.is_empty()
+  claim result.faults == salvage_unkeyed_depth_rows(rows, depth_of).faults
+  claim if result.faults.is_empty() {
+    identical(result.outline().items(), rows) and result.outline().depths() == all_depths
+  } by {
+    outline.keeps_rows(result.outline(), rows, links, all_depths)
+  }
 
   depths = rows.map(depth_of)
   found = salvage.of_rows(rows, linking.by_depth(depths)).faults

@@ -89,3 +89,28 @@ pub proof fn ranks_rule_out_loops(links: [Link], ranks: [Int]) {
 
   claim has_no_loop(links)
 }
+
+pub proof fn trees_are_placed(links: [Link], places: [Place]) {
+  require are_trees(links), links.size <= 1 << 48
+  require is_complete(places, links), is_under_parents(places, links)
+  claim every row, link in links { is_placed(places, row) == (link is not :detached) } by {
+    if link is not :detached { climb_is_placed(links, places, [], Size(row)) }
+  }
+}
+
+// With no loop, a climb never meets its own trail, so it has to end at a root.
+proof fn climb_is_placed(links: [Link], places: [Place], trail: [Size], row: Size) {
+  require are_trees(links), links.size <= 1 << 48, is_complete(places, links)
+  require row < links.size, links[row] is not :detached
+  require climbs(links, trail, row), trail.all_distinct(each => each)
+  decreases links.size - trail.size
+  claim is_placed(places, row)
+
+  pigeonhole_in_range(trail, each => each, 0, links.size)
+  if trail.find(row) is some(at) {
+    prove is_loop(links, trail[at..])
+  } else if links[row] is :child_of(parent) {
+    pigeonhole_in_range(trail + [row], each => each, 0, links.size)
+    climb_is_placed(links, places, trail + [row], parent)
+  }
+}
