@@ -107,17 +107,41 @@ pub fn reading_order(links: [Link]) -> List<Place> {
 
 // Like reading_order, but siblings are ordered by their ranks.
 pub fn ranked_reading_order(links: [Link], ranks: [Size]) -> List<Place> {
+  proved require parents_exist(links) and ranks.size == links.size
+  claim terminates
+  claim has_no_repeats(result)
+  claim is_under_parents(result, links)
+  claim has_siblings_by_rank(result, links, ranks)
+  claim is_complete(result, links)
+
   // The rows are numbered again in order of rank, and get their own numbers back at the end.
   var by_rank = List.filled_by(links.size, row => Size(row))
   by_rank.sort_by_int(row => ranks[row])
   var numbers = List<Size>.filled(links.size, 0)
-  for number, row in by_rank { numbers[row] = number }
+  prove by_rank.size == links.size and every row in by_rank { row < links.size }
+  prove by_rank.all_distinct(row => row)
+  prove every row in 0..links.size { by_rank.has(row) }
+  for number, row in by_rank {
+    invariant numbers.size == links.size
+      and every earlier in 0..number { numbers[by_rank[earlier]] == earlier }
 
-  places = reading_order(by_rank.map(row => renumbered(links[row], numbers)))
-  places.map(place => Place { row: by_rank[place.row], depth: place.depth })
+    numbers[row] = number
+  }
+
+  prove every row, number in numbers { number < links.size and by_rank[number] == row }
+  sorted_links = by_rank.map(row => renumbered(links[row], numbers))
+  places = reading_order(sorted_links)
+  ranked = places.map(place => Place { row: by_rank[place.row], depth: place.depth })
+  prove every at in 0..by_rank.size {
+    every earlier in 0..at { ranks[by_rank[earlier]] <= ranks[by_rank[at]] }
+  }
+
+  ranked
 }
 
 fn renumbered(link: Link, numbers: [Size]) -> Link {
+  require if link is :child_of(parent) { parent < numbers.size }
+
   if link is :child_of(parent) { :child_of(numbers[parent]) } else { link }
 }
 
@@ -289,6 +313,16 @@ pub spec fn has_siblings_in_order(places: [Place], links: [Link]) -> Bool {
     every earlier in 0..at {
       if links.get(places[earlier].row) == links.get(places[at].row) {
         places[earlier].row < places[at].row
+      }
+    }
+  }
+}
+
+pub spec fn has_siblings_by_rank(places: [Place], links: [Link], ranks: [Size]) -> Bool {
+  (every place in places { place.row < ranks.size }) and every at in 0..places.size {
+    every earlier in 0..at {
+      if links.get(places[earlier].row) == links.get(places[at].row) {
+        ranks[places[earlier].row] <= ranks[places[at].row]
       }
     }
   }

@@ -1,8 +1,10 @@
 // Works out where a repair puts each row. Like linking.stet, this only deals in rows' positions.
 
-import ./arrange { Link, are_trees }
+part proofs/mending
+
+import ./arrange { Link, are_trees, is_loop }
 import ./faults { Fault }
-import ./key_index
+import ./key_index { is_first_row }
 import ./linking
 import ./repair_rules
 import ./rules
@@ -26,10 +28,46 @@ pub fn by_parent_key<K: Key + Copy>(
   parent_keys: [K?],
   take links: List<Link>,
 ) -> Plan<K> {
+  proved require parent_keys.size == keys.size
+  proved require links == repair_rules.without_loops(rules.links_by_key(keys, parent_keys))
+  proved require arrange.has_no_loop(links)
+  claim result.is_for(keys.size)
+  claim repair_rules.is_plan_by_key(result, keys, parent_keys)
+  claim repair_rules.has_each_row_once(result, keys.size)
+  claim repair_rules.keeps_sound_parents(result, rules.links_by_key(keys, parent_keys))
+
   firsts = key_index.first_row_of_each(keys)
   var slots = List.filled_by(keys.size, row => Slot<K>.row(row))
   var stand_ins = Map<K, Size>(), left_out = List<Size>()
   for row in 0..keys.size {
+    invariant keys.size <= slots.size <= keys.size + row and links.size == slots.size
+    invariant every at in 0..keys.size { slots[at] == :row(at) }
+    invariant every at in keys.size..slots.size {
+      slots[at] is :stand_in(key, first)
+        and first < row
+        and links[at] is :root
+        and links[first] == :child_of(at)
+        and stand_ins.get(key) == at
+        and repair_rules.is_first_to_need(keys, parent_keys, key, first)
+    }
+
+    invariant every key, at in stand_ins {
+      keys.size <= at < slots.size and slots[at] is :stand_in(own, _) and own == key
+    }
+
+    invariant every at in 0..keys.size {
+      if at < row
+          and is_first_row(keys, at)
+          and parent_keys[at] is some(key)
+          and rules.is_missing(keys, some(key)) {
+        stand_ins.get(key) is some(slot) and links[at] == :child_of(slot)
+      } else {
+        links[at] == (old links)[at]
+      }
+    }
+
+    invariant repair_rules.are_later_duplicates(left_out, keys[..row])
+
     if firsts[row] != row {
       left_out.push(row)
     } else if links[row] is :detached and parent_keys[row] is some(missing) {
@@ -43,16 +81,36 @@ pub fn by_parent_key<K: Key + Copy>(
     }
   }
 
+  proof adds_no_loop(old links, links)
   Plan { slots, links, left_out }
 }
 
 // Makes a root of the earliest row of each loop that's in `faults`.
 pub fn cut_loops(links: [Link], faults: [Fault]) -> List<Link> {
+  proved require rules.reports_loops(faults, links)
+  proved require every fault in faults {
+    if fault is :parent_loop(_) { rules.is_loop_fault(fault, links) }
+  }
+
+  claim result == repair_rules.without_loops(links)
+  claim arrange.has_no_loop(result)
+
   var cut = copy links
-  for fault in faults {
+  for done, fault in faults {
+    invariant cut.size == links.size and every row, link in cut {
+      link == if starts_a_loop(faults[..done], row) { :root } else { links[row] }
+    }
+
     if fault is :parent_loop(rows) { cut[rows[0]] = :root }
   }
 
+  prove every row in 0..links.size {
+    starts_a_loop(faults, row) == repair_rules.is_earliest_on_loop(links, row)
+  } by {
+    reports_earliest(links, faults, row)
+  }
+
+  proof cuts_every_loop(links, faults, cut)
   cut
 }
 
@@ -122,7 +180,7 @@ pub fn by_depth_with_keys<K: Key + Copy>(depths: [Int], keys: [K]) -> List<Link>
   require keys.size == depths.size
   claim result.size == depths.size
   claim result == repair_rules.links_by_depth_and_key(depths, keys)
-  claim every row, link in result { (link is :detached) != key_index.is_first_row(keys, row) }
+  claim every row, link in result { (link is :detached) != is_first_row(keys, row) }
   claim are_trees(result) by {
     arrange.ranks_rule_out_loops(result, range_list(0, result.size))
   }
@@ -133,4 +191,14 @@ pub fn by_depth_with_keys<K: Key + Copy>(depths: [Int], keys: [K]) -> List<Link>
     if firsts[row] != row { return Link.detached }
     if links[row] is :child_of(above) { Link.child_of(firsts[above]) } else { Link.root }
   })
+}
+
+// Whether it makes trees of this many rows, in which each stand-in has a child.
+pub spec fn Plan.is_for<K>(self, row_count: Int) -> Bool {
+  @links.size == @slots.size and are_trees(@links) and every at, slot in @slots {
+    match slot {
+      :row(row) => row < row_count
+      :stand_in(_, _) => any link in @links { link is :child_of(parent) and parent == at }
+    }
+  }
 }

@@ -6,7 +6,7 @@ import ./arrange
 import ./key_index { is_first_row }
 import ./outline as outlines { families_join, family, is_below_parent, keeps_rows, no_family }
 import ./rules { are_unique }
-import ./tree_rows { DepthRepair, Faulty, Outline }
+import ./tree_rows { DepthRepair, Faulty, Member, Outline, Repair }
 
 // The package's first promise is that trees with unique keys come back the same, in all three
 // forms. Each `by_` function makes the calls that a user would.
@@ -237,4 +237,28 @@ pub fn repair_any_int_depth_rows(
   from rows
 
   tree_rows.repair_depth_rows(rows, key_of, depth_of)
+}
+
+pub fn repair_any_parent_rows(
+  rows: [Record],
+  key_of: fn(Record) -> Text,
+  parent_of: fn(Record) -> Text?,
+) -> Repair<Record, Text> {
+  tree_rows.repair_parent_rows(rows, key_of, parent_of)
+}
+
+pub fn list_any_repair(repair: Repair<Record, Text>) -> Outline<Member<Record, Text>> {
+  repair.outline()
+}
+
+pub fn repair_any_int_parent_rows(
+  rows: [Record],
+  key_of: fn(Record) -> Int,
+  parent_of: fn(Record) -> Int?,
+) -> Repair<Record, Int> {
+  tree_rows.repair_parent_rows(rows, key_of, parent_of)
+}
+
+pub fn list_any_int_repair(repair: Repair<Record, Int>) -> Outline<Member<Record, Int>> {
+  repair.outline()
 }

@@ -1,7 +1,7 @@
 // Makes trees of faulty rows, and leaves out only those that can't have a place.
 
 import ./arrange { Link, Place }
-import ./mending { Plan }
+import ./mending { Plan, Slot }
 import ./faults { Fault }
 import ./outline { Outline }
 
@@ -22,9 +22,28 @@ pub type Repair<Row, K> {
   // The positions of the empty paths, and of the duplicates other than the first, in order.
   pub left_out: List<Size>,
 }
+  claim every at, place in @places {
+    place.row < @members.size and place.depth <= if at == 0 { 0 } else { @places[at - 1].depth + 1 }
+  }
+
+  claim every at, place in @places {
+    if @members.get(place.row) is some(:stand_in(_, _)) {
+      at + 1 < @places.size and @places[at + 1].depth > place.depth
+    }
+  }
 
 // Lists the repaired hierarchy, in time that grows with its size.
 pub fn Repair.outline<Row, K>(self) -> Outline<Member<Row, K>> {
+  claim terminates
+  claim result.lists(@members, @places)
+
+  // No stand-in is a leaf, so each has a row somewhere below it.
+  claim every at, entry in result.entries {
+    if entry.item is :stand_in(_, _) {
+      at + 1 < result.entries.size and result.entries[at + 1].depth > entry.depth
+    }
+  }
+
   outline.of_places(@members, @places)
 }
 
@@ -33,8 +52,14 @@ pub fn of_plan<Row, K: Copy>(
   take plan: Plan<K>,
   take faults: List<Fault>,
 ) -> Repair<Row, K> {
+  proved require plan.is_for(rows.size)
+  claim result.follows(rows, old plan) and result.faults == old faults
+
   var members = List<Member<Row, K>>()
-  for slot in plan.slots {
+  for done, slot in plan.slots {
+    invariant members.size == done
+      and every at, member in members { fills(member, plan.slots[at], rows) }
+
     match slot {
       :row(row) => members.push(:row(rows[row]))
       :stand_in(key, row) => members.push(:stand_in(key, row))
@@ -42,6 +67,17 @@ pub fn of_plan<Row, K: Copy>(
   }
 
   places = arrange.ranked_reading_order(plan.links, plan.slots.map(slot => slot.position()))
+  proof arrange.trees_are_placed(plan.links, places)
+  prove every at, place in places {
+    if members[place.row] is :stand_in(_, _) {
+      at + 1 < places.size and places[at + 1].depth > place.depth
+    }
+  } by {
+    if plan.links.find(:child_of(place.row)) is some(child) {
+      arrange.parent_is_no_leaf(plan.links, places, at, child)
+    }
+  }
+
   Repair { members, places, faults, left_out: plan.left_out }
 }
 
@@ -75,6 +111,31 @@ pub fn of_links<Row>(rows: [Row], links: [Link], take faults: List<Fault>) -> De
 }
 
 // The claims are written in these terms.
+
+// Whether it has a member for each slot that isn't detached, once, under the parent that its link
+// gives it and with siblings in the order of their positions.
+pub spec fn Repair.follows<Row, K>(self, rows: [Row], plan: Plan<K>) -> Bool {
+  @members.size == plan.slots.size
+    and (every at, member in @members { fills(member, plan.slots[at], rows) })
+    and arrange.has_no_repeats(@places)
+    and arrange.is_under_parents(@places, plan.links)
+    and arrange.has_siblings_by_rank(@places, plan.links, plan.slots.map(slot => position_of(slot)))
+    and (every at, link in plan.links { arrange.is_placed(@places, at) == (link is not :detached) })
+    and @left_out == plan.left_out
+}
+
+spec fn fills<Row, K>(member: Member<Row, K>, slot: Slot<K>, rows: [Row]) -> Bool {
+  match member {
+    :row(item) => slot is :row(row) and row < rows.size and identical(item, rows[row])
+    :stand_in(key, row) => identical(slot, Slot.stand_in(key, row))
+  }
+}
+
+spec fn position_of<K>(slot: Slot<K>) -> Size {
+  match slot {
+    :row(row) | :stand_in(_, row) => row
+  }
+}
 
 // Whether the outline has each row once, under the parent that `links` gives it and with siblings
 // in row order, apart from those in `left_out`, which is in order.

@@ -3,7 +3,66 @@
 
 import ./arrange { Link }
 import ./key_index { is_first_row }
-import ./rules { link_to, row_above }
+import ./mending { Plan }
+import ./rules { is_missing, link_to, row_above }
+
+// Rows with parent keys.
+
+// Whether the rows have the first slots, and each missing parent has one of the others, as a root.
+pub spec fn is_plan_by_key<K: Equal>(plan: Plan<K>, keys: [K], parent_keys: [K?]) -> Bool {
+  require parent_keys.size == keys.size
+
+  keys.size <= plan.slots.size
+    and plan.links.size == plan.slots.size
+    and are_later_duplicates(plan.left_out, keys)
+    and (every row in 0..keys.size {
+      plan.slots[row] is :row(own)
+        and own == row
+        and if is_first_row(keys, row) and is_missing(keys, parent_keys[row]) {
+          plan.links[row] is :child_of(slot)
+            and plan.slots.get(slot) is some(:stand_in(key, _))
+            and parent_keys[row] == some(key)
+        } else {
+          plan.links[row] == without_loops(rules.links_by_key(keys, parent_keys))[row]
+        }
+    })
+    and every slot in keys.size..plan.slots.size {
+      plan.slots[slot] is :stand_in(key, first)
+        and plan.links[slot] is :root
+        and is_first_to_need(keys, parent_keys, key, first)
+        and every other in keys.size..slot {
+          plan.slots[other] is :stand_in(other_key, _) and other_key != key
+        }
+    }
+}
+
+// Whether no row has this key, and `row` is the earliest kept row that names it as its parent.
+pub spec fn is_first_to_need<K: Equal + Exact>(
+  keys: [K],
+  parent_keys: [K?],
+  key: K,
+  row: Int,
+) -> Bool {
+  parent_keys.size == keys.size
+    and is_missing(keys, some(key))
+    and is_first_row(keys, row)
+    and parent_keys[row] == some(key)
+    and every earlier in 0..row {
+      not is_first_row(keys, earlier) or parent_keys[earlier] != some(key)
+    }
+}
+
+pub spec fn without_loops(links: [Link]) -> [Link] {
+  range_list(0, links.size)
+    .map(row => if is_earliest_on_loop(links, row) { Link.root } else { links[row] })
+}
+
+pub spec fn is_earliest_on_loop(links: [Link], row: Int) -> Bool {
+  opaque
+  any rows: List<Size> {
+    arrange.is_loop(links, rows) and rows[0] == row and every other in rows { row <= other }
+  }
+}
 
 // Rows with depths.
 
@@ -40,6 +99,40 @@ spec fn keeps_sound_links(before: [Link], after: [Link]) -> Bool {
       after[row] == link
     }
   }
+}
+
+// The harm that a plan must never do, in any form.
+
+// Whether each row is either left out, or has just one slot that isn't detached.
+pub spec fn has_each_row_once<K>(plan: Plan<K>, row_count: Int) -> Bool {
+  plan.links.size == plan.slots.size
+    and (every row in 0..row_count {
+      plan.left_out.has(row) != any at, slot in plan.slots {
+        slot is :row(own) and own == row and plan.links[at] is not :detached
+      }
+    })
+    and every at, slot in plan.slots {
+      if slot is :row(row) {
+        every earlier in 0..at { not (plan.slots[earlier] is :row(other) and other == row) }
+      }
+    }
+}
+
+// Whether each row that `before` neither detaches nor puts on a loop is kept, with the same parent.
+pub spec fn keeps_sound_parents<K>(plan: Plan<K>, before: [Link]) -> Bool {
+  plan.links.size == plan.slots.size
+    and (every row in plan.left_out { before.get(row) == :detached })
+    and every at, slot in plan.slots {
+      if slot is :row(row) and row < before.size and not arrange.is_on_loop(before, row) {
+        match before[row] {
+          :root => plan.links[at] is :root
+          :child_of(parent) => plan.links[at] is :child_of(above)
+            and plan.slots.get(above) is some(:row(own))
+            and own == parent
+          :detached => true
+        }
+      }
+    }
 }
 
 // Every form.

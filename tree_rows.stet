@@ -31,6 +31,8 @@ pub type Rows = faults.Rows
 // Only the claims use these.
 pub type Link = arrange.Link
 pub type Place = arrange.Place
+pub type Plan<K> = mending.Plan<K>
+pub type Slot<K> = mending.Slot<K>
 
 // Reads trees whose nodes keep their children in a list.
 pub fn from_trees<Node>(roots: [Node], children_of: fn(Node) -> [Node]) -> Outline<Node> {
@@ -109,6 +111,18 @@ pub fn repair_parent_rows<Row, K: Key + Copy>(
   key_of: fn(Row) -> K,
   parent_of: fn(Row) -> K?,
 ) -> Repair<Row, K> {
+  spec all_keys = rows.map(key_of)
+  spec all_parent_keys = rows.map(parent_of)
+  claim terminates
+  claim any plan: Plan<K> {
+    result.follows(rows, plan)
+      and repair_rules.is_plan_by_key(plan, all_keys, all_parent_keys)
+      and repair_rules.has_each_row_once(plan, rows.size)
+      and repair_rules.keeps_sound_parents(plan, rules.links_by_key(all_keys, all_parent_keys))
+  }
+
+  claim result.faults == salvage_parent_rows(rows, key_of, parent_of).faults
+
   keys = rows.map(key_of)
   parent_keys = rows.map(parent_of)
   linked = linking.by_parent_key(keys, parent_keys)

@@ -13,6 +13,14 @@ proof fn has_whole_loop(links: [Link], closed: [Size], rows: [Size], row: Int) {
   }
 }
 
+// Two loops that share a row share them all.
+pub proof fn loops_that_meet(links: [Link], one: [Size], other: [Size], row: Int) {
+  require is_loop(links, one), is_loop(links, other), one.has(row), other.has(row)
+  claim every each in other { one.has(each) }
+
+  has_whole_loop(links, one, other, row)
+}
+
 proof fn follows_loop(links: [Link], closed: [Size], rows: [Size], first: Int, last: Int) {
   require never_reach_a_top(links, closed), is_loop(links, rows)
   require 0 <= first <= last < rows.size, closed.has(rows[first])
@@ -113,4 +121,13 @@ proof fn climb_is_placed(links: [Link], places: [Place], trail: [Size], row: Siz
     pigeonhole_in_range(trail + [row], each => each, 0, links.size)
     climb_is_placed(links, places, trail + [row], parent)
   }
+}
+
+// A place whose row has a child that's placed is followed by a deeper one.
+pub proof fn parent_is_no_leaf(links: [Link], places: [Place], at: Int, child: Int) {
+  require has_no_repeats(places), is_under_parents(places, links), is_complete(places, links)
+  require 0 <= at < places.size, 0 <= child < links.size, links[child] == :child_of(places[at].row)
+  claim at + 1 < places.size and places[at + 1].depth > places[at].depth
+
+  prove is_placed(places, child)
 }
