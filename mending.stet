@@ -117,16 +117,40 @@ pub fn cut_loops(links: [Link], faults: [Fault]) -> List<Link> {
 // Gives a slot to each path that a row has or passes through. It's a stand-in until a row turns up
 // for it.
 pub fn by_path<K: Key + Copy>(paths: [List<K>]) -> Plan<K> {
+  claim result.is_for(paths.size)
+  claim any names: List<List<K>> { repair_rules.is_plan_by_path(result, names, paths) }
+  claim repair_rules.has_each_row_once(result, paths.size)
+  claim repair_rules.keeps_sound_parents(result, rules.links_by_path(paths))
+
   var slots = List<Slot<K>>(), links = List<Link>(), left_out = List<Size>()
 
   // A slot is found by its parent and its last key. Looking up each ancestor by its whole path
   // would take work that grows with the square of a path's size.
   var known = Map<(Link, K), Size>()
+  spec var names = paths[..0]
   for row, path in paths {
+    invariant repair_rules.are_linked_by_name(links, names) and finds_slots(known, links, names)
+    invariant repair_rules.fit_names(slots, names, paths, row)
+    invariant repair_rules.have_slots(names, paths, row)
+    invariant repair_rules.are_left_out_by_path(left_out, paths, row)
+
     var link = Link.root
-    for key in path {
+    for level, key in path {
+      invariant repair_rules.are_linked_by_name(links, names) and finds_slots(known, links, names)
+      invariant repair_rules.fit_names(slots, names, paths, row)
+      invariant repair_rules.have_slots(names, paths, row)
+      invariant repair_rules.is_link_to(link, names, path[..level])
+
+      spec name = path[..level + 1]
+      prove name[..level] == path[..level]
+      proof finds_slot(known, links, names, link, name)
       slot = known.get_or_insert((link, key), slots.size)
       if slot == slots.size {
+        prove every earlier in 0..row { not repair_rules.passes_through(paths[earlier], name) } by {
+          has_prefix(links, names, paths[earlier], name)
+        }
+
+        spec names = names + [name]
         slots.push(:stand_in(key, row))
         links.push(link)
       }
@@ -141,7 +165,9 @@ pub fn by_path<K: Key + Copy>(paths: [List<K>]) -> Plan<K> {
     }
   }
 
-  Plan { slots, links, left_out }
+  plan = Plan { slots, links, left_out }
+  proof path_plan_is_harmless(plan, names, paths)
+  plan
 }
 
 // Links the rows whose depths are faulty too, so that none is detached.

@@ -262,3 +262,17 @@ pub fn repair_any_int_parent_rows(
 pub fn list_any_int_repair(repair: Repair<Record, Int>) -> Outline<Member<Record, Int>> {
   repair.outline()
 }
+
+pub fn repair_any_path_rows(
+  rows: [Record],
+  path_of: fn(Record) -> List<Text>,
+) -> Repair<Record, Text> {
+  tree_rows.repair_path_rows(rows, path_of)
+}
+
+pub fn repair_any_int_path_rows(
+  rows: [Record],
+  path_of: fn(Record) -> List<Int>,
+) -> Repair<Record, Int> {
+  tree_rows.repair_path_rows(rows, path_of)
+}

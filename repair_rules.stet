@@ -3,7 +3,7 @@
 
 import ./arrange { Link }
 import ./key_index { is_first_row }
-import ./mending { Plan }
+import ./mending { Plan, Slot }
 import ./rules { is_missing, link_to, row_above }
 
 // Rows with parent keys.
@@ -62,6 +62,75 @@ pub spec fn is_earliest_on_loop(links: [Link], row: Int) -> Bool {
   any rows: List<Size> {
     arrange.is_loop(links, rows) and rows[0] == row and every other in rows { row <= other }
   }
+}
+
+// Rows with paths.
+
+// Whether each kept row has a slot, and so does each missing ancestor of one. `names` has each
+// slot's whole path.
+pub spec fn is_plan_by_path<K: Equal>(plan: Plan<K>, names: [List<K>], paths: [List<K>]) -> Bool {
+  are_linked_by_name(plan.links, names)
+    and fit_names(plan.slots, names, paths, paths.size)
+    and have_slots(names, paths, paths.size)
+    and are_left_out_by_path(plan.left_out, paths, paths.size)
+}
+
+// Whether each slot has a path of its own, and is under the one that has it without the last key.
+pub spec fn are_linked_by_name<K: Equal>(links: [Link], names: [List<K>]) -> Bool {
+  links.size == names.size and every slot, name in names {
+    name.size > 0
+      and is_first_row(names, slot)
+      and is_link_to(links[slot], names, name[..name.size - 1])
+  }
+}
+
+pub spec fn is_link_to<K: Equal>(link: Link, names: [List<K>], parent: [K]) -> Bool {
+  match link {
+    :root => parent.is_empty()
+    :child_of(slot) => slot < names.size and names[slot] == parent
+    :detached => false
+  }
+}
+
+// Whether each slot is the first row with its path, or if no row before `end` has that path, a
+// stand-in for the first row that passes through it.
+pub spec fn fit_names<K: Equal>(
+  slots: [Slot<K>],
+  names: [List<K>],
+  paths: [List<K>],
+  end: Int,
+) -> Bool {
+  slots.size == names.size and end <= paths.size and every at, slot in slots {
+    match slot {
+      :row(row) => row < end and is_first_row(paths, row) and paths[row] == names[at]
+      :stand_in(key, row) => names[at].last() == some(key)
+        and (every other in 0..end { paths[other] != names[at] })
+        and is_first_row(paths, row)
+        and passes_through(paths[row], names[at])
+        and every earlier in 0..row { not passes_through(paths[earlier], names[at]) }
+    }
+  }
+}
+
+pub spec fn passes_through<K: Equal>(path: [K], prefix: [K]) -> Bool {
+  prefix.size <= path.size and path[..prefix.size] == prefix
+}
+
+// Whether each row before `end` has a slot with its path, unless that's empty.
+pub spec fn have_slots<K: Equal>(names: [List<K>], paths: [List<K>], end: Int) -> Bool {
+  end <= paths.size and every row in 0..end {
+    paths[row].is_empty() or any name in names { name == paths[row] }
+  }
+}
+
+// Whether these are the rows before `end` that are empty or later duplicates, in order.
+pub spec fn are_left_out_by_path<K: Equal>(rows: [Size], paths: [List<K>], end: Int) -> Bool {
+  end <= paths.size
+    and arrange.is_ascending(rows)
+    and (every row in rows { row < end })
+    and every row in 0..end {
+      rows.has(row) == (paths[row].is_empty() or not is_first_row(paths, row))
+    }
 }
 
 // Rows with depths.

@@ -296,6 +296,17 @@ pub fn repair_path_rows<Row, K: Key + Copy>(
   rows: [Row],
   path_of: fn(Row) -> List<K>,
 ) -> Repair<Row, K> {
+  spec all_paths = rows.map(path_of)
+  claim terminates
+  claim any plan: Plan<K> {
+    result.follows(rows, plan)
+      and (any names: List<List<K>> { repair_rules.is_plan_by_path(plan, names, all_paths) })
+      and repair_rules.has_each_row_once(plan, rows.size)
+      and repair_rules.keeps_sound_parents(plan, rules.links_by_path(all_paths))
+  }
+
+  claim result.faults == salvage_path_rows(rows, path_of).faults
+
   paths = rows.map(path_of)
   found = salvage.of_rows(rows, linking.by_path(paths)).faults
   repair.of_plan(rows, mending.by_path(paths), found)

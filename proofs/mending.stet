@@ -78,3 +78,74 @@ proof fn adds_no_loop(before: [Link], after: [Link]) {
     prove is_loop(before, rows)
   }
 }
+
+// Whether `known` has just each slot, by its link and its last key.
+spec fn finds_slots<K: Key + Copy>(
+  known: Map<(Link, K), Size>,
+  links: [Link],
+  names: [List<K>],
+) -> Bool {
+  links.size == names.size
+    and (every slot, name in names {
+      name.size > 0 and known.get((links[slot], name[name.size - 1])) == slot
+    })
+    and every step, slot in known {
+      slot < names.size and links[slot] == step.0 and names[slot].last() == some(step.1)
+    }
+}
+
+// A path has a slot just if its parent's slot and its last key lead to one.
+proof fn finds_slot<K: Key + Copy>(
+  known: Map<(Link, K), Size>,
+  links: [Link],
+  names: [List<K>],
+  link: Link,
+  name: [K],
+) {
+  require repair_rules.are_linked_by_name(links, names), finds_slots(known, links, names)
+  require name.size > 0, repair_rules.is_link_to(link, names, name[..name.size - 1])
+  claim if known.get((link, name[name.size - 1])) is some(slot) {
+    slot < names.size and names[slot] == name
+  } else {
+    every other in names { other != name }
+  }
+}
+
+// If a path has a slot, so do its ancestors.
+proof fn has_prefix<K: Equal>(links: [Link], names: [List<K>], path: [K], prefix: [K]) {
+  require repair_rules.are_linked_by_name(links, names)
+  decreases path.size
+  claim if prefix.size > 0
+      and repair_rules.passes_through(path, prefix)
+      and (any name in names { name == path }) {
+    any name in names { name == prefix }
+  }
+
+  if path.size > prefix.size and prefix.size > 0 {
+    has_prefix(links, names, path[..path.size - 1], prefix)
+  }
+}
+
+proof fn path_plan_is_harmless<K: Equal>(plan: Plan<K>, names: [List<K>], paths: [List<K>]) {
+  require repair_rules.is_plan_by_path(plan, names, paths)
+  claim plan.is_for(paths.size)
+  claim repair_rules.has_each_row_once(plan, paths.size)
+  claim repair_rules.keeps_sound_parents(plan, rules.links_by_path(paths))
+
+  arrange.ranks_rule_out_loops(plan.links, names.map(name => name.size))
+
+  // A stand-in's child is the next step on the path of the row that first needs it.
+  prove every at, slot in plan.slots {
+    if slot is :stand_in(_, _) {
+      any link in plan.links { link is :child_of(parent) and parent == at }
+    }
+  } by {
+    if slot is :stand_in(_, row) {
+      size = names[at].size
+      prove paths[row].size > size
+      next = paths[row][..size + 1]
+      has_prefix(plan.links, names, paths[row], next)
+      prove next[..size] == names[at]
+    }
+  }
+}
