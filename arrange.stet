@@ -115,8 +115,12 @@ pub fn ranked_reading_order(links: [Link], ranks: [Size]) -> List<Place> {
   claim is_complete(result, links)
 
   // The rows are numbered again in order of rank, and get their own numbers back at the end.
-  var by_rank = List.filled_by(links.size, row => Size(row))
-  by_rank.sort_by_int(row => ranks[row])
+  var pairs = List.filled_by(links.size, row => (ranks[row], Size(row)))
+  pairs.sort_by_int(pair => pair.0)
+  by_rank = pairs.map(pair => pair.1)
+  prove every pair in pairs { pair.1 < links.size and pair.0 == ranks[pair.1] }
+  prove pairs.all_distinct(pair => pair.1)
+  prove every row in 0..links.size { pairs.has((ranks[row], Size(row))) }
   var numbers = List<Size>.filled(links.size, 0)
   prove by_rank.size == links.size and every row in by_rank { row < links.size }
   prove by_rank.all_distinct(row => row)
