@@ -15,8 +15,8 @@ pub type Member<Row, K> =
 // A repair of rows with parent keys or paths. An Outline only borrows its items, so this owns the
 // stand-ins, and each place names one of `members`.
 pub type Repair<Row, K> {
-  members: List<Member<Row, K>>,
-  places: List<Place>,
+  internal readonly members: List<Member<Row, K>>,
+  internal readonly places: List<Place>,
   // Every fault, just as a salvage reports them.
   pub faults: List<Fault>,
   // The positions of the empty paths, and of the duplicates other than the first, in order.

@@ -102,7 +102,7 @@ proof fn has_children_before(outline: Outline<Tree>, values: [Tree], top: Int, e
   no_family(top, pairs[end..])
 }
 
-proof fn has_sound_depths(outline: Outline<Tree>) {
+proof fn has_sound_depths<Item>(outline: Outline<Item>) {
   claim every at in 0..outline.entries.size { not rules.has_bad_depth(outline.depths(), at) }
 }
 
@@ -185,7 +185,7 @@ proof fn has_same_family<Place>(
 }
 
 // Rows with these keys are sound, and are linked just as the outline's entries are.
-proof fn has_key_links(outline: Outline<Tree>, keys: [Text], parent_keys: [Text?]) {
+proof fn has_key_links<Item>(outline: Outline<Item>, keys: [Text], parent_keys: [Text?]) {
   require keys.size == outline.entries.size, parent_keys.size == keys.size, are_unique(keys)
   require every at in 0..keys.size { parent_keys[at] == outline.parent_key(keys, at) }
 
@@ -204,7 +204,7 @@ proof fn has_key_links(outline: Outline<Tree>, keys: [Text], parent_keys: [Text?
   arrange.ranks_rule_out_loops(links, depths)
 }
 
-proof fn has_path_links(outline: Outline<Tree>, keys: [Text], paths: [List<Text>]) {
+proof fn has_path_links<Item>(outline: Outline<Item>, keys: [Text], paths: [List<Text>]) {
   require keys.size == outline.entries.size, paths.size == keys.size
   require are_unique(outline.with_parents(keys))
   require every at in 0..keys.size { paths[at] == outline.path_to(keys, at) }
@@ -232,7 +232,7 @@ proof fn has_path_links(outline: Outline<Tree>, keys: [Text], paths: [List<Text>
 }
 
 // Two entries with one path would have one key, and parents with one path.
-proof fn paths_differ(outline: Outline<Tree>, keys: [Text], one: Int, other: Int) {
+proof fn paths_differ<Item>(outline: Outline<Item>, keys: [Text], one: Int, other: Int) {
   require keys.size == outline.entries.size, are_unique(outline.with_parents(keys))
   require 0 <= one < keys.size, 0 <= other < keys.size
   require outline.path_to(keys, one) == outline.path_to(keys, other)
@@ -245,4 +245,121 @@ proof fn paths_differ(outline: Outline<Tree>, keys: [Text], one: Int, other: Int
 
   pairs = outline.with_parents(keys)
   prove pairs[one] == pairs[other]
+}
+
+// No two kept rows share a key, and each stand-in has one that nothing else has.
+proof fn repair_has_unique_keys(
+  repair: Repair<Row<Text?>, Text>,
+  outline: Outline<Member<Row<Text?>, Text>>,
+  rows: [Row<Text?>],
+) {
+  spec keys = rows.map(row => row.key)
+  spec parent_keys = rows.map(row => row.place)
+
+  require outline.lists(repair.members, repair.places)
+  require any plan: Plan<Text> {
+    repair.follows(rows, plan) and is_plan_by_key(plan, keys, parent_keys)
+  }
+
+  claim are_unique(outline.keys(member => key_of(member)))
+
+  prove every plan: Plan<Text> {
+    if repair.follows(rows, plan) and is_plan_by_key(plan, keys, parent_keys) {
+      are_unique(outline.keys(member => key_of(member)))
+    }
+  } by {
+    prove every at in 0..repair.places.size {
+      every earlier in 0..at {
+        key_of(outline.entries[earlier].item) != key_of(outline.entries[at].item)
+      }
+    } by {
+      slots_differ(repair, rows, plan, repair.places[earlier].row, repair.places[at].row)
+    }
+  }
+}
+
+proof fn slots_differ(
+  repair: Repair<Row<Text?>, Text>,
+  rows: [Row<Text?>],
+  plan: Plan<Text>,
+  one: Int,
+  other: Int,
+) {
+  spec keys = rows.map(row => row.key)
+
+  require repair.follows(rows, plan), is_plan_by_key(plan, keys, rows.map(row => row.place))
+  require 0 <= one < plan.slots.size, 0 <= other < plan.slots.size, one != other
+  require plan.links[one] is not :detached, plan.links[other] is not :detached
+
+  claim key_of(repair.members[one]) != key_of(repair.members[other])
+
+  prove if one < rows.size {
+    is_first_row(keys, one) and key_of(repair.members[one]) == keys[one]
+  }
+
+  prove if other < rows.size {
+    is_first_row(keys, other) and key_of(repair.members[other]) == keys[other]
+  }
+}
+
+// Siblings that shared a key would have one path, and so one slot.
+proof fn repair_has_unique_siblings(
+  repair: Repair<List<Text>, Text>,
+  outline: Outline<Member<List<Text>, Text>>,
+  paths: [List<Text>],
+  keys: [Text],
+) {
+  require outline.lists(repair.members, repair.places),
+    keys == outline.keys(member => last_key_of(member))
+  require any plan: Plan<Text> {
+    repair.follows(paths, plan)
+      and any names: List<List<Text>> { is_plan_by_path(plan, names, paths) }
+  }
+
+  claim are_unique(outline.with_parents(keys))
+
+  prove every plan: Plan<Text> {
+    every names: List<List<Text>> {
+      if repair.follows(paths, plan) and is_plan_by_path(plan, names, paths) {
+        are_unique(outline.with_parents(keys))
+      }
+    }
+  } by {
+    prove every at in 0..keys.size {
+      every earlier in 0..at {
+        outline.parent_of(earlier) != outline.parent_of(at) or keys[earlier] != keys[at]
+      }
+    } by {
+      extends_parent_path(repair, outline, paths, plan, names, earlier)
+      extends_parent_path(repair, outline, paths, plan, names, at)
+    }
+  }
+}
+
+proof fn extends_parent_path(
+  repair: Repair<List<Text>, Text>,
+  outline: Outline<Member<List<Text>, Text>>,
+  paths: [List<Text>],
+  plan: Plan<Text>,
+  names: [List<Text>],
+  at: Int,
+) {
+  require outline.lists(repair.members, repair.places), 0 <= at < outline.entries.size
+  require repair.follows(paths, plan), is_plan_by_path(plan, names, paths)
+
+  spec key = last_key_of(outline.entries[at].item)
+  claim names[repair.places[at].row]
+    == if outline.parent_of(at) is some(parent) {
+      names[repair.places[parent].row] + [key]
+    } else {
+      [key]
+    }
+
+  slot = repair.places[at].row
+  prove names[slot].last() == key
+  prove if outline.parent_of(at) is some(parent) {
+    plan.links[slot] == :child_of(repair.places[parent].row)
+  } else {
+    plan.links[slot] is :root
+  }
 }
