@@ -46,8 +46,18 @@ pub fn first_row_of_each<K: Key + Copy>(keys: [K]) -> List<Size> {
     first <= row and is_first_row(keys, first) and keys[first] == keys[row]
   }
 
-  first_rows = of(keys).first_rows
-  keys.map(key => first_rows[key])
+  var first_rows = Map<K, Size>(), firsts = List<Size>()
+  for row, key in keys {
+    invariant every known, first in first_rows {
+      first < row and is_first_row(keys, first) and keys[first] == known
+    }
+
+    invariant every earlier in 0..row { first_rows.has(keys[earlier]) }
+
+    firsts.push(first_rows.get_or_insert(key, row))
+  }
+
+  firsts
 }
 
 pub fn refuse_duplicates<K: Key + Copy>(keys: [K]) fails Faulty {

@@ -3,7 +3,6 @@
 part proofs/mending
 
 import ./arrange { Link, are_trees, is_loop }
-import ./faults { Fault }
 import ./key_index { is_first_row }
 import ./linking
 import ./repair_rules
@@ -13,7 +12,10 @@ import ./rules
 pub type Slot<K> = row(Size) | stand_in(K, Size)
 
 // There's a link for each slot, and `:child_of` names another slot.
-pub data Plan<K> { slots: List<Slot<K>>, links: List<Link>, left_out: List<Size> }
+pub data Plan<K> { row_count: Size, slots: List<Slot<K>>, links: List<Link>, left_out: List<Size> }
+  where every slot in slots {
+    if slot is :row(row) { row < row_count }
+  }
 
 pub fn Slot.position<K>(self) -> Size {
   match self {
@@ -21,21 +23,17 @@ pub fn Slot.position<K>(self) -> Size {
   }
 }
 
-// Each row has the slot at its own position, and the stand-ins come after them all. `links` are the
-// rows' own, with any loops cut.
-pub fn by_parent_key<K: Key + Copy>(
-  keys: [K],
-  parent_keys: [K?],
-  take links: List<Link>,
-) -> Plan<K> {
-  proved require parent_keys.size == keys.size
-  proved require links == repair_rules.without_loops(rules.links_by_key(keys, parent_keys))
-  proved require arrange.has_no_loop(links)
-  claim result.is_for(keys.size)
+// Each row has the slot at its own position, and the stand-ins come after them all.
+pub fn by_parent_key<K: Key + Copy>(keys: [K], parent_keys: [K?]) -> Plan<K> {
+  require parent_keys.size == keys.size
+  claim result.row_count == keys.size
+  claim result.is_sound()
   claim repair_rules.is_plan_by_key(result, keys, parent_keys)
   claim repair_rules.has_each_row_once(result, keys.size)
   claim repair_rules.keeps_sound_parents(result, rules.links_by_key(keys, parent_keys))
 
+  var links = cut_loops(linking.by_parent_key(keys, parent_keys).links)
+  spec before = links
   firsts = key_index.first_row_of_each(keys)
   var slots = List.filled_by(keys.size, row => Slot<K>.row(row))
   var stand_ins = Map<K, Size>(), left_out = List<Size>()
@@ -62,7 +60,7 @@ pub fn by_parent_key<K: Key + Copy>(
           and rules.is_missing(keys, some(key)) {
         stand_ins.get(key) is some(slot) and links[at] == :child_of(slot)
       } else {
-        links[at] == (old links)[at]
+        links[at] == before[at]
       }
     }
 
@@ -81,43 +79,44 @@ pub fn by_parent_key<K: Key + Copy>(
     }
   }
 
-  proof adds_no_loop(old links, links)
-  Plan { slots, links, left_out }
+  proof adds_no_loop(before, links)
+  plan = Plan { row_count: keys.size, slots, links, left_out }
+  proof key_plan_is_harmless(plan, keys, parent_keys)
+  plan
 }
 
-// Makes a root of the earliest row of each loop that's in `faults`.
-pub fn cut_loops(links: [Link], faults: [Fault]) -> List<Link> {
-  proved require rules.reports_loops(faults, links)
-  proved require every fault in faults {
-    if fault is :parent_loop(_) { rules.is_loop_fault(fault, links) }
-  }
-
+// Makes a root of the earliest row of each loop.
+fn cut_loops(links: [Link]) -> List<Link> {
+  proved require arrange.parents_exist(links)
+  claim result.size == links.size
   claim result == repair_rules.without_loops(links)
   claim arrange.has_no_loop(result)
 
+  loops = arrange.loops(links, List.filled_by(links.size, row => Size(row)))
   var cut = copy links
-  for done, fault in faults {
+  for done, rows in loops {
     invariant cut.size == links.size and every row, link in cut {
-      link == if starts_a_loop(faults[..done], row) { :root } else { links[row] }
+      link == if starts_a_loop(loops[..done], row) { :root } else { links[row] }
     }
 
-    if fault is :parent_loop(rows) { cut[rows[0]] = :root }
+    cut[rows[0]] = :root
   }
 
   prove every row in 0..links.size {
-    starts_a_loop(faults, row) == repair_rules.is_earliest_on_loop(links, row)
+    starts_a_loop(loops, row) == repair_rules.is_earliest_on_loop(links, row)
   } by {
-    reports_earliest(links, faults, row)
+    finds_earliest(links, loops, row)
   }
 
-  proof cuts_every_loop(links, faults, cut)
+  proof cuts_every_loop(links, loops, cut)
   cut
 }
 
 // Gives a slot to each path that a row has or passes through. It's a stand-in until a row turns up
 // for it.
 pub fn by_path<K: Key + Copy>(paths: [List<K>]) -> Plan<K> {
-  claim result.is_for(paths.size)
+  claim result.row_count == paths.size
+  claim result.is_sound()
   claim any names: List<List<K>> { repair_rules.is_plan_by_path(result, names, paths) }
   claim repair_rules.has_each_row_once(result, paths.size)
   claim repair_rules.keeps_sound_parents(result, rules.links_by_path(paths))
@@ -165,7 +164,7 @@ pub fn by_path<K: Key + Copy>(paths: [List<K>]) -> Plan<K> {
     }
   }
 
-  plan = Plan { slots, links, left_out }
+  plan = Plan { row_count: paths.size, slots, links, left_out }
   proof path_plan_is_harmless(plan, names, paths)
   plan
 }
@@ -211,20 +210,24 @@ pub fn by_depth_with_keys<K: Key + Copy>(depths: [Int], keys: [K]) -> List<Link>
     arrange.ranks_rule_out_loops(result, range_list(0, result.size))
   }
 
-  links = by_depth(depths)
+  var links = by_depth(depths)
   firsts = key_index.first_row_of_each(keys)
-  List.filled_by(links.size, row => {
-    if firsts[row] != row { return Link.detached }
-    if links[row] is :child_of(above) { Link.child_of(firsts[above]) } else { Link.root }
-  })
+  for row in 0..links.size {
+    if firsts[row] != row {
+      links[row] = :detached
+    } else if links[row] is :child_of(above) {
+      links[row] = :child_of(firsts[above])
+    }
+  }
+
+  links
 }
 
-// Whether it makes trees of this many rows, in which each stand-in has a child.
-pub spec fn Plan.is_for<K>(self, row_count: Int) -> Bool {
+// Whether it makes trees, in which each stand-in has a child.
+pub spec fn Plan.is_sound<K>(self) -> Bool {
   @links.size == @slots.size and are_trees(@links) and every at, slot in @slots {
-    match slot {
-      :row(row) => row < row_count
-      :stand_in(_, _) => any link in @links { link is :child_of(parent) and parent == at }
+    if slot is :stand_in(_, _) {
+      any link in @links { link is :child_of(parent) and parent == at }
     }
   }
 }

@@ -15,7 +15,7 @@ import ./tree_rows { DepthRepair, Faulty, Member, Outline, Plan, Repair }
 pub data Tree { key: Text, value: Int, children: List<Tree> }
 
 // `place` is a parent's key, a depth or a path.
-pub data Row<Place> { key: Text, value: Int, place: Place }
+data Row<Place> { key: Text, value: Int, place: Place }
 
 fn row_of<Place>(tree: Tree, take place: Place) -> Row<Place> {
   Row { key: tree.key, value: tree.value, place }
@@ -82,85 +82,11 @@ spec fn keys_of(tree: Tree) -> [Text] {
   [tree.key] + tree.children.flat_map(child => keys_of(child))
 }
 
-// A repair that's written in the form it was read in is read back with no fault. Each of these
-// returns whether every written row came back in its order and at its depth, which is to say in the
-// same trees.
-
-fn key_of<Place>(member: Member<Row<Place>, Text>) -> Text {
-  match member {
-    :row(row) => row.key
-    :stand_in(key, _) => key
-  }
-}
-
-pub fn repaired_by_parent_keys(rows: [Row<Text?>]) -> ProofOnly<Bool> fails Faulty {
-  claim succeeds and result
-
-  repair = tree_rows.repair_parent_rows(rows, row => row.key, row => row.place)
-  outline = repair.outline()
-  proof repair_has_unique_keys(repair, outline, rows)
-  written =
-    outline.to_parent_rows(member => key_of(member), (member, parent) => (key_of(member), parent))
-  spec keys = written.map(row => row.0)
-  spec parent_keys = written.map(row => row.1)
-  proof has_key_links(outline, keys, parent_keys)
-  back = tree_rows.from_parent_rows(written, row => row.0, row => row.1)
-  proof keeps_rows(back, written, rules.links_by_key(keys, parent_keys), outline.depths())
-  proof_only(back.items() == written and back.depths() == outline.depths())
-}
-
-pub fn repaired_by_depths(rows: [Row<Int>]) -> ProofOnly<Bool> fails Faulty {
-  claim succeeds and result
-
-  repair = tree_rows.repair_depth_rows(rows, row => row.key, row => row.place)
-  outline = repair.outline()
-  written = outline.to_depth_rows((row, depth) => (row.key, Int(depth)))
-  prove are_unique(written.map(row => row.0))
-  prove written.map(row => row.1) == outline.depths()
-  proof has_sound_depths(outline)
-  back = tree_rows.from_depth_rows(written, row => row.0, row => row.1)
-  proof_only(back.items() == written and back.depths() == outline.depths())
-}
-
-pub fn repaired_by_unkeyed_depths(depths: [Int]) -> ProofOnly<Bool> fails Faulty {
-  claim succeeds and result
-
-  repair = tree_rows.repair_unkeyed_depth_rows(depths, depth => depth)
-  outline = repair.outline()
-  written = outline.to_depth_rows((_, depth) => Int(depth))
-  prove written.map(depth => depth) == outline.depths()
-  proof has_sound_depths(outline)
-  back = tree_rows.from_unkeyed_depth_rows(written, depth => depth)
-  proof_only(back.items() == written and back.depths() == outline.depths())
-}
-
-// A row's key is the last one of its path, and a repair keeps no row whose path is empty.
-fn last_key_of(member: Member<List<Text>, Text>) -> Text {
-  match member {
-    :row(path) => path.last() else ""
-    :stand_in(key, _) => key
-  }
-}
-
-pub fn repaired_by_paths(paths: [List<Text>]) -> ProofOnly<Bool> fails Faulty {
-  claim succeeds and result
-
-  repair = tree_rows.repair_path_rows(paths, path => path)
-  outline = repair.outline()
-  spec keys = outline.keys(member => last_key_of(member))
-  proof repair_has_unique_siblings(repair, outline, paths, keys)
-  written = outline.to_path_rows(member => last_key_of(member), (_, path) => path)
-  proof has_path_links(outline, keys, written.map(path => path))
-  back = tree_rows.from_path_rows(written, path => path)
-  proof keeps_rows(back, written, rules.links_by_path(written.map(path => path)), outline.depths())
-  proof_only(back.items() == written and back.depths() == outline.depths())
-}
-
 // A generic function is only proved for the types and closures that the package gives it. These
 // calls pass on whatever functions they're given, so each public call is proved for all of those,
 // and for text keys.
 
-pub data Record { id: Int, text: Text }
+pub data Record { id: Int, text: Text, parent: Text?, path: List<Text> }
 pub data Rejected { id: Int }
 
 pub fn any_trees(roots: [Record], children_of: fn(Record) -> [Record]) -> Outline<Record> {
@@ -350,4 +276,78 @@ pub fn repair_any_int_path_rows(
   path_of: fn(Record) -> List<Int>,
 ) -> Repair<Record, Int> {
   tree_rows.repair_path_rows(rows, path_of)
+}
+
+// A repair that's written in the form it was read in is read back with no fault. Each of these
+// returns whether every written row came back in its order and at its depth, which is to say in the
+// same trees.
+
+fn key_of(member: Member<Record, Text>) -> Text {
+  match member {
+    :row(row) => row.text
+    :stand_in(key, _) => key
+  }
+}
+
+pub fn repaired_by_parent_keys(rows: [Record]) -> ProofOnly<Bool> fails Faulty {
+  claim succeeds and result
+
+  repair = tree_rows.repair_parent_rows(rows, row => row.text, row => row.parent)
+  outline = repair.outline()
+  proof repair_has_unique_keys(repair, outline, rows)
+  written =
+    outline.to_parent_rows(member => key_of(member), (member, parent) => (key_of(member), parent))
+  spec keys = written.map(row => row.0)
+  spec parent_keys = written.map(row => row.1)
+  proof has_key_links(outline, keys, parent_keys)
+  back = tree_rows.from_parent_rows(written, row => row.0, row => row.1)
+  proof keeps_rows(back, written, rules.links_by_key(keys, parent_keys), outline.depths())
+  proof_only(back.items() == written and back.depths() == outline.depths())
+}
+
+pub fn repaired_by_depths(rows: [Record]) -> ProofOnly<Bool> fails Faulty {
+  claim succeeds and result
+
+  repair = tree_rows.repair_depth_rows(rows, row => row.text, row => row.id)
+  outline = repair.outline()
+  written = outline.to_depth_rows((row, depth) => (row.text, Int(depth)))
+  prove are_unique(written.map(row => row.0))
+  prove written.map(row => row.1) == outline.depths()
+  proof has_sound_depths(outline)
+  back = tree_rows.from_depth_rows(written, row => row.0, row => row.1)
+  proof_only(back.items() == written and back.depths() == outline.depths())
+}
+
+pub fn repaired_by_unkeyed_depths(depths: [Int]) -> ProofOnly<Bool> fails Faulty {
+  claim succeeds and result
+
+  repair = tree_rows.repair_unkeyed_depth_rows(depths, depth => depth)
+  outline = repair.outline()
+  written = outline.to_depth_rows((_, depth) => Int(depth))
+  prove written.map(depth => depth) == outline.depths()
+  proof has_sound_depths(outline)
+  back = tree_rows.from_unkeyed_depth_rows(written, depth => depth)
+  proof_only(back.items() == written and back.depths() == outline.depths())
+}
+
+// A row's key is the last one of its path, and a repair keeps no row whose path is empty.
+fn last_key_of(member: Member<Record, Text>) -> Text {
+  match member {
+    :row(row) => row.path.last() else ""
+    :stand_in(key, _) => key
+  }
+}
+
+pub fn repaired_by_paths(rows: [Record]) -> ProofOnly<Bool> fails Faulty {
+  claim succeeds and result
+
+  repair = tree_rows.repair_path_rows(rows, row => row.path)
+  outline = repair.outline()
+  spec keys = outline.keys(member => last_key_of(member))
+  proof repair_has_unique_siblings(repair, outline, rows, keys)
+  written = outline.to_path_rows(member => last_key_of(member), (_, path) => path)
+  proof has_path_links(outline, keys, written.map(path => path))
+  back = tree_rows.from_path_rows(written, path => path)
+  proof keeps_rows(back, written, rules.links_by_path(written.map(path => path)), outline.depths())
+  proof_only(back.items() == written and back.depths() == outline.depths())
 }

@@ -52,7 +52,8 @@ pub fn of_plan<Row, K: Copy>(
   take plan: Plan<K>,
   take faults: List<Fault>,
 ) -> Repair<Row, K> {
-  proved require plan.is_for(rows.size)
+  require plan.row_count == rows.size
+  proved require plan.is_sound()
   claim result.follows(rows, old plan) and result.faults == old faults
 
   var members = List<Member<Row, K>>()

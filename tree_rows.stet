@@ -125,10 +125,8 @@ pub fn repair_parent_rows<Row, K: Key + Copy>(
 
   keys = rows.map(key_of)
   parent_keys = rows.map(parent_of)
-  linked = linking.by_parent_key(keys, parent_keys)
-  found = salvage.of_rows(rows, linked).faults
-  plan = mending.by_parent_key(keys, parent_keys, mending.cut_loops(linked.links, found))
-  repair.of_plan(rows, plan, found)
+  found = salvage.of_rows(rows, linking.by_parent_key(keys, parent_keys)).faults
+  repair.of_plan(rows, mending.by_parent_key(keys, parent_keys), found)
 }
 
 // Reads rows in outline order, where a root has depth 0 and each row comes after its parent, one

@@ -2,50 +2,61 @@
 
 part of mending
 
-spec fn starts_a_loop(faults: [Fault], row: Int) -> Bool {
-  any fault in faults { fault is :parent_loop(rows) and rows[0] == row }
+spec fn starts_a_loop(loops: [List<Size>], row: Int) -> Bool {
+  any rows in loops { rows.size > 0 and rows[0] == row }
 }
 
-spec fn has_just_the_loops(faults: [Fault], links: [Link]) -> Bool {
-  rules.reports_loops(faults, links) and every fault in faults {
-    if fault is :parent_loop(_) { rules.is_loop_fault(fault, links) }
-  }
+spec fn are_the_loops(loops: [List<Size>], links: [Link]) -> Bool {
+  (every rows in loops {
+    is_loop(links, rows) and arrange.is_from_earliest(rows) and rows.size <= 1 << 48
+  })
+    and every row in 0..links.size {
+      if arrange.is_on_loop(links, row) { arrange.is_in_any(loops, row) }
+    }
 }
 
-// Every loop is reported, perhaps from another of its rows.
-proof fn reports_loop(links: [Link], faults: [Fault], rows: [Size]) {
-  require has_just_the_loops(faults, links), is_loop(links, rows), rows.size <= 1 << 48
+// Every loop is found, perhaps from another of its rows.
+proof fn finds_loop(links: [Link], loops: [List<Size>], rows: [Size]) {
+  require are_the_loops(loops, links), is_loop(links, rows), rows.size <= 1 << 48
   claim any first in rows {
-    starts_a_loop(faults, first) and every row in rows { first <= row }
+    starts_a_loop(loops, first) and every row in rows { first <= row }
   }
 
   prove rows.has(rows[0]) and arrange.is_on_loop(links, rows[0])
 
-  if faults.first_where(fault => fault is :parent_loop(found) and found.has(rows[0]))
-      is some(:parent_loop(found)) {
+  if loops.first_where(each => each.has(rows[0])) is some(found) {
     arrange.loops_that_meet(links, rows, found, rows[0])
     arrange.loops_that_meet(links, found, rows, rows[0])
-    prove rows.has(found[0]) and starts_a_loop(faults, found[0])
+    prove rows.has(found[0]) and starts_a_loop(loops, found[0])
   }
 }
 
-proof fn reports_earliest(links: [Link], faults: [Fault], row: Int) {
-  require has_just_the_loops(faults, links)
-  claim starts_a_loop(faults, row) == repair_rules.is_earliest_on_loop(links, row)
+proof fn finds_earliest(links: [Link], loops: [List<Size>], row: Int) {
+  require are_the_loops(loops, links)
+  claim starts_a_loop(loops, row) == repair_rules.is_earliest_on_loop(links, row)
+
+  if loops.first_where(each => each.size > 0 and each[0] == row) is some(found) {
+    begins_with_earliest(links, found)
+  }
 
   prove every rows: List<Size> {
     if is_loop(links, rows) and rows[0] == row and (every other in rows { row <= other }) {
-      starts_a_loop(faults, row)
+      starts_a_loop(loops, row)
     }
   } by {
-    reports_loop(links, faults, rows)
+    finds_loop(links, loops, rows)
   }
 }
 
-proof fn cuts_every_loop(links: [Link], faults: [Fault], cut: [Link]) {
-  require has_just_the_loops(faults, links), cut.size == links.size
+proof fn begins_with_earliest(links: [Link], rows: List<Size>) {
+  require is_loop(links, rows), arrange.is_from_earliest(rows), rows.size <= 1 << 48
+  claim repair_rules.is_earliest_on_loop(links, rows[0])
+}
+
+proof fn cuts_every_loop(links: [Link], loops: [List<Size>], cut: [Link]) {
+  require are_the_loops(loops, links), cut.size == links.size
   require every row, link in cut {
-    link == if starts_a_loop(faults, row) { :root } else { links[row] }
+    link == if starts_a_loop(loops, row) { :root } else { links[row] }
   }
 
   claim arrange.has_no_loop(cut)
@@ -54,7 +65,7 @@ proof fn cuts_every_loop(links: [Link], faults: [Fault], cut: [Link]) {
     if is_loop(cut, rows) { false }
   } by {
     prove is_loop(links, rows)
-    reports_loop(links, faults, rows)
+    finds_loop(links, loops, rows)
   }
 }
 
@@ -76,6 +87,28 @@ proof fn adds_no_loop(before: [Link], after: [Link]) {
   } by {
     prove every row in rows { row < before.size }
     prove is_loop(before, rows)
+  }
+}
+
+proof fn key_plan_is_harmless<K: Equal>(plan: Plan<K>, keys: [K], parent_keys: [K?]) {
+  require parent_keys.size == keys.size, repair_rules.is_plan_by_key(plan, keys, parent_keys)
+
+  spec before = rules.links_by_key(keys, parent_keys)
+  claim repair_rules.has_each_row_once(plan, keys.size)
+  claim repair_rules.keeps_sound_parents(plan, before)
+
+  prove every row in 0..keys.size {
+    (plan.links[row] is :detached) == not is_first_row(keys, row)
+  }
+
+  prove every row in 0..keys.size {
+    if repair_rules.is_earliest_on_loop(before, row) { arrange.is_on_loop(before, row) }
+  }
+
+  prove every row in 0..keys.size {
+    if before[row] is not :detached and not arrange.is_on_loop(before, row) {
+      plan.links[row] == before[row]
+    }
   }
 }
 
@@ -128,7 +161,7 @@ proof fn has_prefix<K: Equal>(links: [Link], names: [List<K>], path: [K], prefix
 
 proof fn path_plan_is_harmless<K: Equal>(plan: Plan<K>, names: [List<K>], paths: [List<K>]) {
   require repair_rules.is_plan_by_path(plan, names, paths)
-  claim plan.is_for(paths.size)
+  claim plan.is_sound()
   claim repair_rules.has_each_row_once(plan, paths.size)
   claim repair_rules.keeps_sound_parents(plan, rules.links_by_path(paths))
 

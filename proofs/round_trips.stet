@@ -249,12 +249,12 @@ proof fn paths_differ<Item>(outline: Outline<Item>, keys: [Text], one: Int, othe
 
 // No two kept rows share a key, and each stand-in has one that nothing else has.
 proof fn repair_has_unique_keys(
-  repair: Repair<Row<Text?>, Text>,
-  outline: Outline<Member<Row<Text?>, Text>>,
-  rows: [Row<Text?>],
+  repair: Repair<Record, Text>,
+  outline: Outline<Member<Record, Text>>,
+  rows: [Record],
 ) {
-  spec keys = rows.map(row => row.key)
-  spec parent_keys = rows.map(row => row.place)
+  spec keys = rows.map(row => row.text)
+  spec parent_keys = rows.map(row => row.parent)
 
   require outline.lists(repair.members, repair.places)
   require any plan: Plan<Text> {
@@ -279,15 +279,15 @@ proof fn repair_has_unique_keys(
 }
 
 proof fn slots_differ(
-  repair: Repair<Row<Text?>, Text>,
-  rows: [Row<Text?>],
+  repair: Repair<Record, Text>,
+  rows: [Record],
   plan: Plan<Text>,
   one: Int,
   other: Int,
 ) {
-  spec keys = rows.map(row => row.key)
+  spec keys = rows.map(row => row.text)
 
-  require repair.follows(rows, plan), is_plan_by_key(plan, keys, rows.map(row => row.place))
+  require repair.follows(rows, plan), is_plan_by_key(plan, keys, rows.map(row => row.parent))
   require 0 <= one < plan.slots.size, 0 <= other < plan.slots.size, one != other
   require plan.links[one] is not :detached, plan.links[other] is not :detached
 
@@ -304,23 +304,23 @@ proof fn slots_differ(
 
 // Siblings that shared a key would have one path, and so one slot.
 proof fn repair_has_unique_siblings(
-  repair: Repair<List<Text>, Text>,
-  outline: Outline<Member<List<Text>, Text>>,
-  paths: [List<Text>],
+  repair: Repair<Record, Text>,
+  outline: Outline<Member<Record, Text>>,
+  rows: [Record],
   keys: [Text],
 ) {
   require outline.lists(repair.members, repair.places),
     keys == outline.keys(member => last_key_of(member))
   require any plan: Plan<Text> {
-    repair.follows(paths, plan)
-      and any names: List<List<Text>> { is_plan_by_path(plan, names, paths) }
+    repair.follows(rows, plan)
+      and any names: List<List<Text>> { is_plan_by_path(plan, names, rows.map(row => row.path)) }
   }
 
   claim are_unique(outline.with_parents(keys))
 
   prove every plan: Plan<Text> {
     every names: List<List<Text>> {
-      if repair.follows(paths, plan) and is_plan_by_path(plan, names, paths) {
+      if repair.follows(rows, plan) and is_plan_by_path(plan, names, rows.map(row => row.path)) {
         are_unique(outline.with_parents(keys))
       }
     }
@@ -330,22 +330,22 @@ proof fn repair_has_unique_siblings(
         outline.parent_of(earlier) != outline.parent_of(at) or keys[earlier] != keys[at]
       }
     } by {
-      extends_parent_path(repair, outline, paths, plan, names, earlier)
-      extends_parent_path(repair, outline, paths, plan, names, at)
+      extends_parent_path(repair, outline, rows, plan, names, earlier)
+      extends_parent_path(repair, outline, rows, plan, names, at)
     }
   }
 }
 
 proof fn extends_parent_path(
-  repair: Repair<List<Text>, Text>,
-  outline: Outline<Member<List<Text>, Text>>,
-  paths: [List<Text>],
+  repair: Repair<Record, Text>,
+  outline: Outline<Member<Record, Text>>,
+  rows: [Record],
   plan: Plan<Text>,
   names: [List<Text>],
   at: Int,
 ) {
   require outline.lists(repair.members, repair.places), 0 <= at < outline.entries.size
-  require repair.follows(paths, plan), is_plan_by_path(plan, names, paths)
+  require repair.follows(rows, plan), is_plan_by_path(plan, names, rows.map(row => row.path))
 
   spec key = last_key_of(outline.entries[at].item)
   claim names[repair.places[at].row]
