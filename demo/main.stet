@@ -28,6 +28,18 @@ fn show_forum() {
 
   for fault in found.faults { Console.print("Fault: {fault}") }
   for row in found.left_out { Console.print("Not shown: post {posts[row].id}") }
+
+  // A repair keeps those posts too, under a stand-in for the one that's missing.
+  Console.print("")
+  repair = tree_rows.repair_parent_rows(posts, post => post.id, post => post.reply_to)
+  for entry in repair.outline().entries {
+    text = match entry.item {
+      :row(post) => post.text
+      :stand_in(id, _) => "[post {id} was deleted]"
+    }
+
+    Console.print("{"  ".repeat(entry.depth)}{text}")
+  }
 }
 
 data Part { name: Text, count: Int = 1, parts: List<Part> = [] }

@@ -1,6 +1,6 @@
 import system { FakeLog, FakeStdout }
 
-test "the demo shows the sound thread, what it left out, and the parts list" {
+test "the demo shows the sound thread, what it left out, the repaired threads and the parts list" {
   var stdout = FakeStdout.new()
   code = with Console = edit stdout, Log = FakeLog.new() { main() }
   expect code == 0
@@ -12,6 +12,14 @@ test "the demo shows the sound thread, what it left out, and the parts list" {
     Fault: the parent of row 3 is missing
     Not shown: post 5
     Not shown: post 6
+
+    My mudguard rubs.
+      Try a narrower tire.
+        That worked!
+      Or bend the stays.
+    [post 2 was deleted]
+      Who deleted the question?
+        A moderator.
 
     path,count
     bicycle,1
