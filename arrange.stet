@@ -118,13 +118,9 @@ pub fn ranked_reading_order(links: [Link], ranks: [Size]) -> List<Place> {
   var pairs = List.filled_by(links.size, row => (ranks[row], Size(row)))
   pairs.sort_by_int(pair => pair.0)
   by_rank = pairs.map(pair => pair.1)
-  prove every pair in pairs { pair.1 < links.size and pair.0 == ranks[pair.1] }
-  prove pairs.all_distinct(pair => pair.1)
-  prove every row in 0..links.size { pairs.has((ranks[row], Size(row))) }
   var numbers = List<Size>.filled(links.size, 0)
   prove by_rank.size == links.size and every row in by_rank { row < links.size }
   prove by_rank.all_distinct(row => row)
-  prove every row in 0..links.size { by_rank.has(row) }
   for number, row in by_rank {
     invariant numbers.size == links.size
       and every earlier in 0..number { numbers[by_rank[earlier]] == earlier }
@@ -132,6 +128,7 @@ pub fn ranked_reading_order(links: [Link], ranks: [Size]) -> List<Place> {
     numbers[row] = number
   }
 
+  // Each numbering undoes the other.
   prove every row, number in numbers { number < links.size and by_rank[number] == row }
   sorted_links = by_rank.map(row => renumbered(links[row], numbers))
   places = reading_order(sorted_links)

@@ -64,8 +64,6 @@ pub fn by_parent_key<K: Key + Copy>(keys: [K], parent_keys: [K?]) -> Plan<K> {
       }
     }
 
-    invariant repair_rules.are_later_duplicates(left_out, keys[..row])
-
     if firsts[row] != row {
       left_out.push(row)
     } else if links[row] is :detached and parent_keys[row] is some(missing) {
@@ -182,7 +180,6 @@ pub fn by_depth(depths: [Int]) -> List<Link> {
   linked = linking.by_depth(depths)
   var links = copy linked.links
   for done, fault in linked.faults {
-    invariant links.size == depths.size
     invariant every row, link in links {
       link == repair_rules.links_by_depth(depths)[row] or any at in done..linked.faults.size {
         rules.is_depth_fault(linked.faults[at], depths, row)

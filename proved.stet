@@ -324,7 +324,6 @@ pub fn repaired_by_unkeyed_depths(depths: [Int]) -> ProofOnly<Bool> fails Faulty
   repair = tree_rows.repair_unkeyed_depth_rows(depths, depth => depth)
   outline = repair.outline()
   written = outline.to_depth_rows((_, depth) => Int(depth))
-  prove written.map(depth => depth) == outline.depths()
   proof has_sound_depths(outline)
   back = tree_rows.from_unkeyed_depth_rows(written, depth => depth)
   proof_only(back.items() == written and back.depths() == outline.depths())

@@ -69,6 +69,8 @@ pub fn of_plan<Row, K: Copy>(
 
   places = arrange.ranked_reading_order(plan.links, plan.slots.map(slot => slot.position()))
   proof arrange.trees_are_placed(plan.links, places)
+
+  // Each stand-in has a child, which is placed below it.
   prove every at, place in places {
     if members[place.row] is :stand_in(_, _) {
       at + 1 < places.size and places[at + 1].depth > place.depth

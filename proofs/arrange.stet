@@ -118,7 +118,6 @@ proof fn climb_is_placed(links: [Link], places: [Place], trail: [Size], row: Siz
   if trail.find(row) is some(at) {
     prove is_loop(links, trail[at..])
   } else if links[row] is :child_of(parent) {
-    pigeonhole_in_range(trail + [row], each => each, 0, links.size)
     climb_is_placed(links, places, trail + [row], parent)
   }
 }
@@ -128,6 +127,4 @@ pub proof fn parent_is_no_leaf(links: [Link], places: [Place], at: Int, child: I
   require has_no_repeats(places), is_under_parents(places, links), is_complete(places, links)
   require 0 <= at < places.size, 0 <= child < links.size, links[child] == :child_of(places[at].row)
   claim at + 1 < places.size and places[at + 1].depth > places[at].depth
-
-  prove is_placed(places, child)
 }

@@ -35,6 +35,7 @@ proof fn finds_earliest(links: [Link], loops: [List<Size>], row: Int) {
   require are_the_loops(loops, links)
   claim starts_a_loop(loops, row) == repair_rules.is_earliest_on_loop(links, row)
 
+  // Each loop that was found starts at its earliest row. An importer's shorter search needs this.
   if loops.first_where(each => each.size > 0 and each[0] == row) is some(found) {
     begins_with_earliest(links, found)
   }
@@ -64,7 +65,6 @@ proof fn cuts_every_loop(links: [Link], loops: [List<Size>], cut: [Link]) {
   prove every rows: List<Size> {
     if is_loop(cut, rows) { false }
   } by {
-    prove is_loop(links, rows)
     finds_loop(links, loops, rows)
   }
 }
@@ -81,13 +81,6 @@ proof fn adds_no_loop(before: [Link], after: [Link]) {
   }
 
   claim arrange.has_no_loop(after)
-
-  prove every rows: List<Size> {
-    if is_loop(after, rows) { false }
-  } by {
-    prove every row in rows { row < before.size }
-    prove is_loop(before, rows)
-  }
 }
 
 proof fn key_plan_is_harmless<K: Equal>(plan: Plan<K>, keys: [K], parent_keys: [K?]) {
@@ -99,16 +92,6 @@ proof fn key_plan_is_harmless<K: Equal>(plan: Plan<K>, keys: [K], parent_keys: [
 
   prove every row in 0..keys.size {
     (plan.links[row] is :detached) == not is_first_row(keys, row)
-  }
-
-  prove every row in 0..keys.size {
-    if repair_rules.is_earliest_on_loop(before, row) { arrange.is_on_loop(before, row) }
-  }
-
-  prove every row in 0..keys.size {
-    if before[row] is not :detached and not arrange.is_on_loop(before, row) {
-      plan.links[row] == before[row]
-    }
   }
 }
 

@@ -296,10 +296,6 @@ proof fn slots_differ(
   prove if one < rows.size {
     is_first_row(keys, one) and key_of(repair.members[one]) == keys[one]
   }
-
-  prove if other < rows.size {
-    is_first_row(keys, other) and key_of(repair.members[other]) == keys[other]
-  }
 }
 
 // Siblings that shared a key would have one path, and so one slot.
@@ -354,12 +350,4 @@ proof fn extends_parent_path(
     } else {
       [key]
     }
-
-  slot = repair.places[at].row
-  prove names[slot].last() == key
-  prove if outline.parent_of(at) is some(parent) {
-    plan.links[slot] == :child_of(repair.places[parent].row)
-  } else {
-    plan.links[slot] is :root
-  }
 }
