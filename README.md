@@ -1,6 +1,6 @@
 # tree_rows
 
-A Stet package that converts nested trees of any type to and from flat rows with parent keys, depths or paths. It keeps siblings in order, allows several roots, and reports every orphan, duplicate, loop and skipped depth. Work is close to linear in the size of the rows, and a tree can be as deep as memory allows.
+A Stet package that converts nested trees of any type to and from flat rows with parent keys, depths or paths. It keeps siblings in order, allows several roots, and reports every orphan, duplicate, loop and skipped depth. It can also repair faulty rows, with stand-ins for missing parents. Work is close to linear in the size of the rows, and a tree can be as deep as memory allows.
 
 Add it to your project with `stet add PATH_TO_THIS_FOLDER acme/tree_rows`, using any scope for `acme`.
 
@@ -32,7 +32,7 @@ fn main() {
 }
 ```
 
-That prints `[1] My mudguard rubs.` and `[1, 2] Try a narrower tire.` demo/main.stet is a longer example, with faulty rows and a parts list.
+That prints `[1] My mudguard rubs.` and `[1, 2] Try a narrower tire.` demo/main.stet is a longer example, with faulty rows, a repair and a parts list.
 
 ## The calls
 A conversion is two calls. The first reads your own nodes or rows into an `Outline`, which borrows them.
@@ -74,6 +74,27 @@ To carry on with what's sound, write `salvage_` in place of `from_`. That return
 
 `to_parent_rows` fails with `Faulty` too if two items share a key, and `to_path_rows` does if two siblings do, since those rows couldn't be read back. These faults give positions in `entries`. If your `make_row` can fail with `Faulty` as well, because it reads other rows, catch that inside it and fail with a type of your own. Otherwise nothing says whose rows are meant, and the compiler only allows `catch _`.
 
+## Repairing rows
+To keep nearly every row, write `repair_` in place of `from_`. A repair never fails. Its `outline()` is the repaired hierarchy, which you list, build or write like any other Outline. Its `faults` are exactly a salvage's, and `left_out` has the positions of the empty paths and of the duplicates other than the first. Those rows cause no stand-in.
+
+```stet
+repair = tree_rows.repair_parent_rows(posts, post => post.id, post => post.reply_to)
+threads: List<Comment> = repair.outline().to_trees((member, replies) => match member {
+  :row(post) => comment(post, replies)
+  :stand_in(id, _first_row) => Comment { id, text: "[deleted]", replies }
+})
+```
+
+| Form | How it's repaired |
+|-|-|
+| Parent keys | Each missing parent gets one stand-in, which is a root. Each loop is cut at its earliest row, which becomes a root |
+| Paths | Each missing ancestor, at every level, gets one stand-in under its own parent. Its key is the last one of its path |
+| Depths | There are no stand-ins. A row of depth 0 or less is a root. Any other goes under the nearest earlier row that's shallower, or is a root if there's none. A later duplicate's children go to the first |
+
+- With parent keys or paths, the result is a `Repair`, and each item is a `Member`: `:row(row)` or `:stand_in(key, first_row)`. With depths it's a `DepthRepair`, whose items are your rows.
+- `first_row` is the position of the earliest kept row that names the stand-in as its parent, or whose path passes through it. Among its siblings, the stand-in is ordered as if it had that position.
+- The outline borrows from the repair, as well as from your rows. A `Repair` makes a new one on each call of `outline()`.
+
 ## What's proved
 These hold of the public calls, for every input, within the limits that follow.
 
@@ -81,11 +102,13 @@ These hold of the public calls, for every input, within the limits that follow.
 - **Walking trees.** The outline's roots are your roots, and the entries under each node are its children, in order. No outline skips a depth.
 - **Reading rows.** Each row is under the parent that its key, depth or path gives, and siblings follow row order. A `from_…_rows` call that succeeds has every row once, and depth rows keep their order and their depths. A salvage has the roots and all their sound descendants, once each, and `left_out` is exactly the other rows.
 - **Faults.** Every orphan, duplicate, loop, empty path, and skipped or negative depth is reported. Each fault that's reported is real, is listed once and has all of its rows, and they're ordered by their first rows. A `from_…_rows` call fails just when there's a fault, so sound rows are never refused.
+- **Repairs.** Every row is there once, apart from those in `left_out`, which is exactly the empty paths and later duplicates. The rows' parents, the stand-ins and the order of siblings are as described above, and no stand-in is a leaf. The faults equal a salvage's. A row that a salvage keeps has the same parent, and real siblings follow row order. Sound depth rows keep their order and their depths.
+- **Repairs read back.** A repair that's written in the form it was read in is read back strictly with no fault, in the same order and at the same depths. This is proved for one type of row with text keys, and for plain depths (proved.stet).
 - **Building trees.** Each node is what `build` makes of its item and its own children's nodes, in order, and the result is the roots' nodes.
 - **Writing rows.** There's one row for each entry, in order, which is what `make_row` makes of the item and its depth, its parent's key or its path. Apart from passing on `make_row`'s failure, `to_parent_rows` fails just when two items share a key, and `to_path_rows` just when two siblings do. They then report all of those, even if `make_row` would have failed.
-- **No crash or hang.** No call panics or recurses, so no depth of tree exhausts the stack. Reading rows, building trees and writing rows always end, if your functions do.
+- **No crash or hang.** No call panics or recurses, so no depth of tree exhausts the stack. Reading or repairing rows, building trees and writing rows always end, if your functions do.
 
-rules.stet defines what each form of rows means and what counts as a fault.
+rules.stet defines what each form of rows means and what counts as a fault, and repair_rules.stet defines what a repair makes of it.
 
 ### Where the proofs stop
 - The package is generic, and a proof only covers the types that it's checked for. proved.stet has each call checked for one type of node or row, with text keys, with Int keys and with any functions. Other types are only checked as the demo and test/large.stet use them. To have a claim proved for your own types, put it on your function that calls the package.
@@ -98,7 +121,8 @@ No rule relies on a check at run time. Your build may still keep a few of the pa
 
 ## What's only tested
 - When your functions are called: those that read a node or a row once for each, in order, `build` once for each item, with children first and siblings in order, and `make_row` once for each, in order, and not at all if there are duplicates. The first failure of either ends the call, and is the one that you get.
-- The whole answer for faulty rows, in each form, is compared with a plain model, on all the small cases of several kinds and on generated ones, with Int keys and with text keys (tests/model.tests).
+- The whole answer for faulty rows, salvaged and repaired, in each form, is compared with a plain model, on all the small cases of several kinds and on generated ones, with Int keys and with text keys (tests/model.tests).
+- With the same rows, that a repair lists the salvaged rows in the salvage's own order, even those that aren't siblings, and lists sound rows just as a strict read does.
 - `fault.rows()`, and the text that describes a fault.
 - Round trips with Int keys, on generated forests and very deep chains.
-- Work is close to linear. test/large.stet runs up to a million rows in deep, wide and faulty shapes of each form, and also text keys, paths of up to a million keys, refusals to write rows, and reports that name a million rows. A round trip of a million rows took 0.1 to 0.5 s, or up to 1.2 s with paths. The size of path rows counts every key in every path.
+- Work is close to linear. test/large.stet runs up to a million rows in deep, wide and faulty shapes of each form, and also text keys, paths of up to a million keys, repairs, refusals to write rows, and reports that name a million rows. A round trip of a million rows took 0.1 to 0.5 s, or up to 1.2 s with paths. Repairing one path of a million keys and writing it with depths took 0.2 s. The size of path rows counts every key in every path.
