@@ -1,7 +1,7 @@
 # Notes
 
 ## Open questions about the spec
-None.
+- What should be written for a key that its path's text can't hold? The ticket says that any hierarchy can be written, but with `/`, the key `a/b` would be read back as two keys, and an empty key as none. That breaks rule 1, and the ticket gives no way to escape a key. So just those hierarchies are refused, with the entries at fault. If they should be written, reading needs an escape too.
 
 ## Rules that must always hold
 1. A tree with unique keys comes back the same after it's flattened and rebuilt, in all three forms.
@@ -13,6 +13,7 @@ None.
 7. A repair has every row exactly once, apart from empty paths and duplicates other than the first, and every stand-in has a row somewhere below it.
 8. A repair never disturbs what's sound. Each row that a salvage keeps has the same parent and the same order among those rows, so sound rows give just what a strict read gives.
 9. A repaired hierarchy, written in the form that it was read in, is read back strictly with no fault, as the same trees.
+10. Reading paths as texts gives the same trees, faults and left-out rows as reading their keys as lists does.
 
 ## Other rules that a user would notice
 - Faults are ordered by the first row that each names. A loop starts at its earliest row, and a row that only leads into a loop isn't named in it, though a salvage leaves it out.
@@ -29,3 +30,6 @@ None.
 - Repairing parent keys gives each missing key that a kept row names one stand-in, which is a root. It cuts each loop at its earliest row, which becomes a root.
 - Repairing paths gives each missing ancestor, at every level, one stand-in under its own parent. Every kept row whose path passes through it needs it, even one that isn't an orphan. An ancestor that has a row anywhere isn't missing.
 - Repairing depths makes no stand-ins. A row of depth 0 or less is a root. Any other goes under the nearest earlier row that's shallower, or is a root if there's none. If that row is a later duplicate, it goes under the first row with that key. The result's depths are those of the repaired trees.
+- A path's text is its keys with the separator between them. The separator is any text that isn't empty. Reading ignores separators at either end, and counts several in a row as one, so a text with nothing else is an empty path. Spaces and case are kept, and count when keys are compared.
+- Separators are found from left to right, and don't overlap. With `::`, the keys of `a:::b` are `a` and `:b`, and those of `a:::` are `a` and `:`.
+- Writing paths as texts refuses a key that's empty or holds the separator. It also refuses a parent's key whose end would be read as the start of the separator, as `a:` would before `::`. A leaf may have such a key. Every such entry is reported, before `make_row` is first called. If siblings also share a key, only the duplicates are reported.
