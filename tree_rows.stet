@@ -13,6 +13,7 @@ import ./faults
 import ./linking
 import ./mending
 import ./outline
+import ./path_text
 import ./repair
 import ./repair_rules
 import ./rules
@@ -27,6 +28,7 @@ pub type DepthRepair<Row> = repair.DepthRepair<Row>
 pub type Fault = faults.Fault
 pub type Faulty = faults.Faulty
 pub type Rows = faults.Rows
+pub type Separator = path_text.Separator
 
 // Only the claims use these.
 pub type Link = arrange.Link
@@ -309,3 +311,7 @@ pub fn repair_path_rows<Row, K: Key + Copy>(
   found = salvage.of_rows(rows, linking.by_path(paths)).faults
   repair.of_plan(rows, mending.by_path(paths), found)
 }
+
+// Returns the keys of a path that's held as one text. Separators at either end are ignored, and
+// several in a row count as one. They're found from left to right, and don't overlap.
+pub fn path_keys(text: Str, separator: Separator) -> List<Text> { path_text.keys(text, separator) }
