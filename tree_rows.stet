@@ -312,6 +312,40 @@ pub fn repair_path_rows<Row, K: Key + Copy>(
   repair.of_plan(rows, mending.by_path(paths), found)
 }
 
+// Like from_path_rows, for rows whose path is one text, such as `src/ui/menu`. Its keys are those
+// that path_keys finds.
+pub fn from_text_path_rows<Row>(
+  rows: [Row],
+  separator: Separator,
+  text_of: fn(Row) -> Text,
+) -> Outline<Row> fails Faulty {
+  from rows
+
+  from_path_rows(rows, row => path_keys(text_of(row), separator))
+}
+
+// Like salvage_path_rows, for rows whose path is one text.
+pub fn salvage_text_path_rows<Row>(
+  rows: [Row],
+  separator: Separator,
+  text_of: fn(Row) -> Text,
+) -> Salvage<Row> {
+  from rows
+
+  salvage_path_rows(rows, row => path_keys(text_of(row), separator))
+}
+
+// Like repair_path_rows, for rows whose path is one text. A stand-in has its own key alone.
+pub fn repair_text_path_rows<Row>(
+  rows: [Row],
+  separator: Separator,
+  text_of: fn(Row) -> Text,
+) -> Repair<Row, Text> {
+  from rows
+
+  repair_path_rows(rows, row => path_keys(text_of(row), separator))
+}
+
 // Returns the keys of a path that's held as one text. Separators at either end are ignored, and
 // several in a row count as one. They're found from left to right, and don't overlap.
 pub fn path_keys(text: Str, separator: Separator) -> List<Text> { path_text.keys(text, separator) }

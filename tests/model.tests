@@ -1,6 +1,6 @@
 // Compares the package with a slow, plain model of the rules, on rows that are mostly faulty. The
 // model calls none of the package's code.
-import tree_rows { DepthRepair, Fault, Faulty, Member, Outline, Repair, Salvage }
+import tree_rows { DepthRepair, Fault, Faulty, Member, Outline, Repair, Salvage, Separator }
 import ./samples { text_key }
 
 // What a reading of some rows comes to. `sound` has each sound row's position and depth, in order.
@@ -310,6 +310,49 @@ fn model_path_repair<K: Key + Copy>(paths: [List<K>]) -> List<Node<K, List<K>>> 
   nodes
 }
 
+// Reads a character at a time, and ends a key as soon as a whole separator has been read.
+fn model_keys(text: Str, separator: Str) -> List<Text> {
+  var keys = List<Text>(), unfinished = ""
+  for char in text.chars {
+    unfinished.push_char(char)
+    if unfinished.strip_suffix(separator) is some(key) {
+      keys.push(key)
+      unfinished = ""
+    }
+  }
+
+  keys.push(unfinished)
+  keys.filter(key => key != "")
+}
+
+// Texts have to be read just as their keys are, which compare_paths checks against the model.
+fn compare_texts(texts: [Text], separator: Separator) {
+  paths = texts.map(text => model_keys(text, separator))
+  expect texts.map(text => tree_rows.path_keys(text, separator)) == paths
+  compare_paths(paths)
+
+  rows = positions(texts.size)
+  by_lists = tree_rows.salvage_path_rows(rows, at => paths[at])
+  found = tree_rows.salvage_text_path_rows(rows, separator, at => texts[at])
+  expect listed(found.sound) == listed(by_lists.sound)
+  expect found.faults == by_lists.faults and found.left_out == by_lists.left_out
+  expect_strict(
+    by_lists,
+    () => listed(tree_rows.from_text_path_rows(rows, separator, at => texts[at])),
+  )
+
+  repair = tree_rows.repair_text_path_rows(rows, separator, at => texts[at])
+  expect_repair(repair, by_lists, model_path_repair(paths))
+}
+
+// Some of these can overlap themselves, and the last starts with the same byte as a letter below.
+const separators: List<Separator> = [":", "::", ":a:", "a:", "\u{e8}"]
+
+fn spelled(picks: [Int]) -> Text {
+  letters = [":", "a", "\u{e9}", "\u{e8}"]
+  picks.map(pick => letters[pick % letters.size]).join("")
+}
+
 // Calls `visit` with every list of `size` numbers that are below `limit`.
 fn each_list(size: Size, limit: Int, visit: fn([Int])) {
   for code in 0..limit.pow(size) {
@@ -385,4 +428,19 @@ test "keys that borrow their text are compared by what it says" (picks: List<(u8
   names = picks.map(pick => text_key(pick.0 % 12))
   parents = picks.map(pick => pick.1.map(parent => text_key(parent % 12)))
   compare_parents(names.map(name => name[..]), parents.map(parent => parent.map(name => name[..])))
+}
+
+test "text paths: every two rows of four characters, of which some are the separator's" {
+  separator = separators[each(0..separators.size)]
+  each_list(8, 2, picks => compare_texts([spelled(picks[..4]), spelled(picks[4..])], separator))
+}
+
+test "text paths: generated rows" (picks: List<List<u8>>) {
+  texts = picks.map(letters => spelled(letters.first_items(7).map(letter => Int(letter))))
+  for separator in separators { compare_texts(texts, separator) }
+}
+
+test "text paths: any text has the model's keys" (parts: List<Text>, separator: Separator) {
+  text = parts.join(separator)
+  expect tree_rows.path_keys(text, separator) == model_keys(text, separator)
 }

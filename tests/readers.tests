@@ -54,7 +54,7 @@ test "nodes can be numbered as they're flattened to path rows" (picks: List<u8>)
   expect back == roots
 }
 
-type Form = parents | depths | unkeyed_depths | paths
+type Form = parents | depths | unkeyed_depths | paths | text_paths
 
 test "each row is read once by each function, in row order, even if it's faulty" {
   rows = [7, 0, 7, -1, 1]
@@ -73,6 +73,8 @@ test "each row is read once by each function, in row order, even if it's faulty"
     )
     :unkeyed_depths => tree_rows.salvage_unkeyed_depth_rows(rows, row => 2 * note(edit places, row))
     :paths => tree_rows.salvage_path_rows(rows, row => List.filled(note(edit places, row), row))
+    :text_paths =>
+      tree_rows.salvage_text_path_rows(rows, "/", row => "{row}/".repeat(note(edit places, row)))
   }
 
   expect not found.faults.is_empty()
@@ -99,6 +101,11 @@ test "a repair reads each row once with each function too, in row order" {
       tree_rows.repair_unkeyed_depth_rows(rows, row => 2 * note(edit places, row)).faults
     :paths =>
       tree_rows.repair_path_rows(rows, row => List.filled(note(edit places, row), row)).faults
+    :text_paths => tree_rows.repair_text_path_rows(
+      rows,
+      "/",
+      row => "{row}/".repeat(note(edit places, row)),
+    ).faults
   }
 
   expect not faults.is_empty()

@@ -1,10 +1,7 @@
 // Repairs of faulty rows. Trees are written as `a[b, c], d`, with children in brackets. `x*1` is a
 // stand-in with the key x, which row 1 is the first to need.
 import tree_rows { Faulty, Member, Repair }
-
-fn with_children(name: Str, children: [Text]) -> Text {
-  if children.is_empty() { name } else { "{name}[{children.join(", ")}]" }
-}
+import ./samples { with_children }
 
 // Rows with parent keys are written as `b:a`, or as `a:-` for a root.
 fn key_of(row: Str) -> Str { row.cut(':').0 }

@@ -44,3 +44,8 @@ pub fn text_key(number: Int) -> Text {
   alike: List<Text> = ["", "a", "A", "a ", "\u{e9}", "e\u{301}", "1", "01", "a\0", "a/a"]
   alike.get(number) else "{"long ".repeat(8)}{number}"
 }
+
+// Draws a tree as `a[b, c]`.
+pub fn with_children(name: Str, children: [Text]) -> Text {
+  if children.is_empty() { name } else { "{name}[{children.join(", ")}]" }
+}

@@ -1,5 +1,15 @@
-// Paths that are held as one text.
-import tree_rows { Separator, path_keys }
+// Paths that are held as one text. Trees are drawn as in repairs.tests.
+import tree_rows { Faulty, Outline, Separator, path_keys }
+import ./samples { with_children }
+
+fn last_key(text: Str, separator: Separator) -> Text {
+  path_keys(text, separator).last() else panic("a kept row has a key")
+}
+
+fn drawn<Item>(outline: Outline<Item>, name_of: fn(Item) -> Text) -> Text {
+  trees: List<Text> = outline.to_trees((item, children) => with_children(name_of(item), children))
+  trees.join(", ")
+}
 
 test "a text's keys keep their spaces and their case" {
   expect path_keys("/a// b/c d/", "/") == ["a", " b", "c d"]
@@ -20,4 +30,33 @@ test "separators are found from left to right, and don't overlap" {
 
 test "a separator is any text that isn't empty" (text: Text) {
   expect (Separator.of(text) is none) == text.is_empty()
+}
+
+test "a strict read takes a separator of several characters, and tells cases apart" {
+  rows = ["Home > Kitchen", "Home", "Home > kitchen", "Home > Kitchen > Pots and pans"]
+  outline = tree_rows.from_text_path_rows(rows, " > ", row => row)
+  expect drawn(outline, row => last_key(row, " > ")) == "Home[Kitchen[Pots and pans], kitchen]"
+}
+
+test "texts that only differ by their extra separators are one path" {
+  rows = ["/usr/", "usr//bin", "/", "usr"]
+  found = tree_rows.salvage_text_path_rows(rows, "/", row => row)
+  expect drawn(found.sound, row => last_key(row, "/")) == "usr[bin]"
+  expect found.sound.to_depth_rows((row, _) => row) == rows[..2]
+  expect found.faults == [:duplicate([0, 3]), :empty_path(2)]
+  expect found.left_out == [2, 3]
+  expect tree_rows.from_text_path_rows(rows, "/", row => row) fails Faulty { faults: found.faults }
+}
+
+test "a repair gives each stand-in its own key alone" {
+  rows = ["src/ui/menu", "README", "src/main"]
+  repair = tree_rows.repair_text_path_rows(rows, "/", row => row)
+  trees = drawn(repair.outline(), member => match member {
+    :row(row) => last_key(row, "/")
+    :stand_in(key, row) => "{key}*{row}"
+  })
+
+  expect trees == "src*0[ui*0[menu], main], README"
+  expect repair.faults == [:orphan(0), :orphan(2)]
+  expect repair.left_out == []
 }
