@@ -81,3 +81,13 @@ pub data Faulty { faults: List<Fault> }
 Faulty is Shown {
   fn text(self) -> Text { @faults.map(fault => "{fault}").join("; ") }
 }
+
+// The failure for keys that couldn't be read back from a path's text. It has their positions in an
+// Outline's `entries`, in order. Reading never finds this, so it isn't a Fault.
+pub data Unwritable { entries: Rows }
+
+Unwritable is Shown {
+  fn text(self) -> Text {
+    "keys that are empty or clash with the separator are at entries {listed(@entries)}"
+  }
+}

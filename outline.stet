@@ -4,8 +4,9 @@
 part proofs/outline
 
 import ./arrange { Link, Place }
-import ./faults { Faulty }
+import ./faults { Faulty, Unwritable }
 import ./key_index
+import ./path_text { Separator }
 import ./rules { row_above }
 
 // An item is a node of a tree, or a row. A root has depth 0.
@@ -240,8 +241,7 @@ pub fn Outline.to_path_rows<Item, K: Key + Copy, Row, E>(
   }
 
   keys = @entries.map(entry => key_of(entry.item))
-  parents = @parents()
-  key_index.refuse_duplicates(List.filled_by(keys.size, at => (parents[at], keys[at])))
+  @refuse_duplicate_siblings(keys)
 
   var rows = List<Row>(), path = List<K>()
   for at, entry in @entries {
@@ -262,6 +262,47 @@ pub fn Outline.to_path_rows<Item, K: Key + Copy, Row, E>(
   }
 
   rows
+}
+
+// Like to_path_rows, but each path is one text, with the separator between its keys. If no siblings
+// share a key, it next fails with any keys that couldn't be read back from such a text.
+pub fn Outline.to_text_path_rows<Item, Row, E>(
+  self,
+  separator: Separator,
+  key_of: fn(Item) -> Text,
+  make_row: fn(Item, take Text) -> Row fails E,
+) -> List<Row> fails E | Faulty | Unwritable {
+  keys = @entries.map(entry => key_of(entry.item))
+  @refuse_duplicate_siblings(keys)
+  @refuse_unwritable(keys, separator)
+
+  var rows = List<Row>(), path = List<Text>()
+  for at, entry in @entries {
+    path.truncate(entry.depth)
+    path.push(keys[at])
+    rows.push(make_row(entry.item, path.join(separator)))
+  }
+
+  rows
+}
+
+fn Outline.refuse_duplicate_siblings<Item, K: Key + Copy>(self, keys: [K]) fails Faulty {
+  require keys.size == @entries.size
+
+  parents = @parents()
+  key_index.refuse_duplicates(List.filled_by(keys.size, at => (parents[at], keys[at])))
+}
+
+fn Outline.refuse_unwritable<Item>(self, keys: [Text], separator: Separator) fails Unwritable {
+  require keys.size == @entries.size
+
+  var entries = List<Size>()
+  for at, key in keys {
+    has_children = at + 1 < @entries.size and @entries[at + 1].depth > @entries[at].depth
+    if not path_text.can_hold(key, separator, is_followed: has_children) { entries.push(at) }
+  }
+
+  if not entries.is_empty() { fail Unwritable { entries } }
 }
 
 // Returns the position of each entry's parent.

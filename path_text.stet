@@ -5,3 +5,10 @@ pub type Separator = Text where it.size > 0
 pub fn keys(text: Str, separator: Separator) -> List<Text> {
   text.split_text(separator).filter(part => not part.is_empty()).map(key => key)
 }
+
+// Whether the key would be read back from a text, where a separator either follows it or doesn't.
+// One that's followed can run into that separator, as `a:` does in `a:::b` if it's `::`.
+pub fn can_hold(key: Str, separator: Separator, is_followed: Bool) -> Bool {
+  written: Text = if is_followed { key + separator } else { key }
+  not key.is_empty() and written.cut_text(separator).0.size == key.size
+}

@@ -27,6 +27,7 @@ pub type Member<Row, K> = repair.Member<Row, K>
 pub type DepthRepair<Row> = repair.DepthRepair<Row>
 pub type Fault = faults.Fault
 pub type Faulty = faults.Faulty
+pub type Unwritable = faults.Unwritable
 pub type Rows = faults.Rows
 pub type Separator = path_text.Separator
 

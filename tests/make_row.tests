@@ -1,8 +1,8 @@
 // When the `to_…_rows` methods call `make_row`, and what happens if it fails.
-import tree_rows { Faulty, Outline }
+import tree_rows { Faulty, Outline, Unwritable }
 import ./samples { Tree, tree, two_trees }
 
-type Form = parents | depths | paths
+type Form = parents | depths | paths | text_paths
 data Rejected { key: Int }
 
 // Flattens the trees with a `make_row` that notes each key in `made`, and fails at `rejected`.
@@ -14,6 +14,11 @@ fn flatten(form: Form, roots: [Tree], rejected: Int?, edit made: List<Int>) -> L
     :depths => outline.to_depth_rows((node, _) => make_row(node, rejected, edit made))
     :paths =>
       outline.to_path_rows(node => node.key, (node, _) => make_row(node, rejected, edit made))
+    :text_paths => outline.to_text_path_rows(
+      "-",
+      node => "{node.key}",
+      (node, _) => make_row(node, rejected, edit made),
+    )
   }
 }
 
@@ -43,8 +48,18 @@ test "duplicates are refused before make_row is first called, even one that woul
   roots = [tree(1, [tree(2)]), tree(3, [tree(4), tree(4)])]
   rejected: Int? = each(none, 1)
   var made = List<Int>()
-  expect flatten(each(Form.parents, :paths), roots, rejected, edit made) fails Faulty {
+  expect flatten(each(Form.parents, :paths, :text_paths), roots, rejected, edit made) fails Faulty {
     faults: [:duplicate([3, 4])],
+  }
+
+  expect made.is_empty()
+}
+
+test "so is a key that holds the separator" {
+  rejected: Int? = each(none, 1)
+  var made = List<Int>()
+  expect flatten(:text_paths, [tree(1, [tree(-2)])], rejected, edit made) fails Unwritable {
+    entries: [1],
   }
 
   expect made.is_empty()

@@ -1,6 +1,8 @@
 // Compares the package with a slow, plain model of the rules, on rows that are mostly faulty. The
 // model calls none of the package's code.
-import tree_rows { DepthRepair, Fault, Faulty, Member, Outline, Repair, Salvage, Separator }
+import tree_rows {
+  DepthRepair, Fault, Faulty, Member, Outline, Repair, Salvage, Separator, Unwritable,
+}
 import ./samples { text_key }
 
 // What a reading of some rows comes to. `sound` has each sound row's position and depth, in order.
@@ -343,6 +345,42 @@ fn compare_texts(texts: [Text], separator: Separator) {
 
   repair = tree_rows.repair_text_path_rows(rows, separator, at => texts[at])
   expect_repair(repair, by_lists, model_path_repair(paths))
+
+  // Whatever was read can be written with the same separator.
+  outline = repair.outline()
+  keys = outline.entries.map(entry => key_of(entry.item, at => paths[at][paths[at].size - 1]))
+  expect comes_back(keys, outline.entries.map(entry => Int(entry.depth)), separator)
+}
+
+// Writes the hierarchy that has these keys and depths, whose siblings have different keys. It has
+// to be refused just if its joined paths would be misread, and otherwise come back the same.
+fn comes_back(keys: [Text], depths: [Int], separator: Separator) -> Bool {
+  rows = positions(keys.size)
+  outline = tree_rows.from_unkeyed_depth_rows(rows, at => depths[at])
+  paths = outline.to_path_rows(at => keys[at], (_, path) => path)
+  if paths.any(path => model_keys(path.join(separator), separator) != path) {
+    entries = rows.map(at => Size(at)).filter(at => {
+      path: List<Text> = if depths.get(at + 1) == depths[at] + 1 {
+        [keys[at], "z"]
+      } else {
+        [keys[at]]
+      }
+
+      model_keys(path.join(separator), separator) != path
+    })
+
+    expect outline.to_text_path_rows(
+      separator,
+      at => keys[at],
+      (_, text) => text,
+    ) fails Unwritable { entries }
+    return false
+  }
+
+  texts = outline.to_text_path_rows(separator, at => keys[at], (_, text) => text)
+  expect texts == paths.map(path => path.join(separator))
+  expect listed(tree_rows.from_text_path_rows(rows, separator, at => texts[at])) == listed(outline)
+  true
 }
 
 // Some of these can overlap themselves, and the last starts with the same byte as a letter below.
@@ -443,4 +481,14 @@ test "text paths: generated rows" (picks: List<List<u8>>) {
 test "text paths: any text has the model's keys" (parts: List<Text>, separator: Separator) {
   text = parts.join(separator)
   expect tree_rows.path_keys(text, separator) == model_keys(text, separator)
+}
+
+test "text paths: every three short keys are written, unless they'd be misread" {
+  separator = separators[each(0..separators.size)]
+  choices: List<Text> = ["", "a", ":", "::", "a:", ":a", ":a:", "\u{e9}", "\u{e9}:a", "\u{e8}"]
+  each_list(3, choices.size, picks => {
+    keys = picks.map(pick => choices[pick])
+    _ = comes_back(keys, [0, 1, 2], separator)
+    if keys[0] != keys[2] { _ = comes_back(keys, [0, 1, 0], separator) }
+  })
 }

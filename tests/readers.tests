@@ -54,6 +54,16 @@ test "nodes can be numbered as they're flattened to path rows" (picks: List<u8>)
   expect back == roots
 }
 
+test "nodes can be numbered as they're flattened to text paths" (picks: List<u8>) {
+  roots = forest(picks)
+  var asked = List<Int>()
+  texts = tree_rows
+    .from_trees(roots, node => node.children)
+    .to_text_path_rows("/", node => "{note(edit asked, node.key)}", (_, text) => text)
+  expect asked == parents_first(roots)
+  for at, text in texts { expect tree_rows.path_keys(text, "/").last() == "{at}" }
+}
+
 type Form = parents | depths | unkeyed_depths | paths | text_paths
 
 test "each row is read once by each function, in row order, even if it's faulty" {

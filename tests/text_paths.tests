@@ -1,5 +1,5 @@
 // Paths that are held as one text. Trees are drawn as in repairs.tests.
-import tree_rows { Faulty, Outline, Separator, path_keys }
+import tree_rows { Faulty, Member, Outline, Separator, Unwritable, path_keys }
 import ./samples { with_children }
 
 fn last_key(text: Str, separator: Separator) -> Text {
@@ -9,6 +9,22 @@ fn last_key(text: Str, separator: Separator) -> Text {
 fn drawn<Item>(outline: Outline<Item>, name_of: fn(Item) -> Text) -> Text {
   trees: List<Text> = outline.to_trees((item, children) => with_children(name_of(item), children))
   trees.join(", ")
+}
+
+data Folder { name: Text, folders: List<Folder> }
+
+fn folder(name: Str, take folders: List<Folder> = []) -> Folder { Folder { name, folders } }
+
+fn written(roots: [Folder], separator: Separator) -> List<Text> {
+  outline = tree_rows.from_trees(roots, each => each.folders)
+  outline.to_text_path_rows(separator, each => each.name, (_, text) => text)
+}
+
+fn name_of(member: Member<Str, Text>) -> Text {
+  match member {
+    :row(row) => last_key(row, "/")
+    :stand_in(key, _) => key
+  }
 }
 
 test "a text's keys keep their spaces and their case" {
@@ -59,4 +75,41 @@ test "a repair gives each stand-in its own key alone" {
   expect trees == "src*0[ui*0[menu], main], README"
   expect repair.faults == [:orphan(0), :orphan(2)]
   expect repair.left_out == []
+  expect repair.outline().to_text_path_rows("::", name_of, (_, text) => text)
+    == ["src", "src::ui", "src::ui::menu", "src::main", "README"]
+}
+
+test "each row is given its keys, with the separator between them" {
+  roots = [folder("src", [folder("ui", [folder("menu")]), folder("main")]), folder("docs")]
+  expect written(roots, "/") == ["src", "src/ui", "src/ui/menu", "src/main", "docs"]
+  expect written(roots, `\`)[2] == `src\ui\menu`
+}
+
+test "a key may repeat, but not among siblings" {
+  expect written([folder("a", [folder("x"), folder("x")])], "/") fails Faulty {
+    faults: [:duplicate([1, 2])],
+  }
+
+  roots = [folder("a", [folder("x")]), folder("b", [folder("x")])]
+  expect written(roots, "/") == ["a", "a/x", "b", "b/x"]
+}
+
+test "every key that's empty or holds the separator is refused" {
+  roots = [folder("a", [folder("b/c"), folder("", [folder("d")])]), folder("e/")]
+  expect written(roots, "/") fails Unwritable { entries: [1, 2, 4] }
+  expect written(roots[1..], "::") == ["e/"]
+  expect "{Unwritable { entries: [1, 2] }}"
+    == "keys that are empty or clash with the separator are at entries 1, 2"
+}
+
+test "a key that would run into the separator is only refused if it has children" {
+  expect written([folder("a:", [folder("b")])], "::") fails Unwritable { entries: [0] }
+  expect written([folder("a >", [folder("b")])], " > ") fails Unwritable { entries: [0] }
+  expect written([folder("a", [folder(":b:")]), folder("a:")], "::") == ["a", "a:::b:", "a:"]
+  expect written([folder("a ", [folder("b")])], " > ") == ["a ", "a  > b"]
+}
+
+test "duplicates are reported ahead of keys that can't be written" {
+  roots = [folder("a/b"), folder(""), folder("")]
+  expect written(roots, "/") fails Faulty { faults: [:duplicate([1, 2])] }
 }
