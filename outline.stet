@@ -280,7 +280,7 @@ pub fn Outline.to_text_path_rows<Item, Row, E>(
   for at, entry in @entries {
     path.truncate(entry.depth)
     path.push(keys[at])
-    rows.push(make_row(entry.item, path.join(separator)))
+    rows.push(make_row(entry.item, path_text.of_keys(path, separator)))
   }
 
   rows

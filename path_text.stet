@@ -2,6 +2,11 @@
 
 pub type Separator = Text where it.size > 0
 
+pub fn of_keys(path: [Text], separator: Separator) -> Text {
+  // `join` would reserve room for a separator in each root's text too, however long that is.
+  if path is [root] { root } else { path.join(separator) }
+}
+
 pub fn keys(text: Str, separator: Separator) -> List<Text> {
   text.split_text(separator).filter(part => not part.is_empty()).map(key => key)
 }

@@ -1,7 +1,7 @@
 // Runs a million rows through each conversion, in the shapes that would be slowest or deepest, and
 // prints the times. Work that grew with the square of the rows would take hours.
 import random
-import tree_rows { Fault, Faulty, Outline, Repair, Salvage }
+import tree_rows { Fault, Faulty, Outline, Repair, Salvage, Separator, Unwritable }
 
 const size = 1_000_000
 
@@ -328,6 +328,71 @@ fn text_keys(rows: [Row]) {
   })
 }
 
+fn text_round_trip(name: Str, rows: [Row], separator: Separator) {
+  outline = read_rows(rows)
+  expected = outline.to_depth_rows((row, depth) => (row.key, depth))
+  timed("{name}, by paths as texts", () => {
+    flat = outline.to_text_path_rows(separator, row => "{row.key}", (row, text) => (row.key, text))
+    back = tree_rows.from_text_path_rows(flat, separator, row => row.1)
+    check(back.to_depth_rows((row, depth) => (row.0, depth)) == expected, name)
+  })
+}
+
+fn one_long_text() {
+  texts = [List.filled_by(size, at => "{at}").join("/")]
+  timed("repairing a text of a million keys", () => {
+    repair = tree_rows.repair_text_path_rows(texts, "/", text => text)
+    are_right = repair.outline().to_depth_rows((member, depth) => match member {
+      :stand_in(key, row) => key == "{depth}" and row == 0 and depth < size - 1
+      :row(_) => depth == size - 1
+    })
+
+    check(are_right == List.filled(size, true), "a chain of stand-ins")
+    check(repair.faults == [:orphan(0)] and repair.left_out.is_empty(), "one orphan")
+  })
+}
+
+// Returns the entries that are refused, when these keys are written as one chain.
+fn unwritable(keys: [Text], separator: Separator) -> List<Size> {
+  depths = List.filled_by(keys.size, at => at)
+  outline = tree_rows.from_unkeyed_depth_rows(depths, depth => depth)
+  _ = outline.to_text_path_rows(
+    separator,
+    at => keys[at],
+    (_, text) => text,
+  ) catch Unwritable { entries } {
+    return entries
+  }
+
+  []
+}
+
+fn text_paths(shuffled: [Row]) {
+  text_round_trip("a random tree", shuffled, " > ")
+  chain = List.filled_by(4000, key => Row { key, parent: if key > 0 { key - 1 } else { none } })
+  text_round_trip("a chain of long paths", chain, "/")
+  one_long_text()
+
+  // A search that compared the whole separator at each place would take hours on these.
+  long: Separator = "{"a".repeat(size)}b"
+  text_round_trip("only roots, with a long separator", rows_by(_ => none), long)
+  timed("a key that's nearly a long separator", () => {
+    key = "a".repeat(10 * size)
+    check(tree_rows.path_keys("{key}{long}{key}", long) == [key, key], "long keys are read")
+    check(unwritable([key, key], long).is_empty(), "long keys are written")
+  })
+
+  timed("only separators", () => {
+    check(tree_rows.path_keys("/".repeat(10 * size), "/").is_empty(), "only separators")
+  })
+
+  // This chain's texts would be too large to make.
+  timed("refusing keys that run into the separator", () => {
+    all_but_the_leaf = List.filled_by(size - 1, at => Size(at))
+    check(unwritable(List.filled(size, "a:"), "::") == all_but_the_leaf, "unwritable keys")
+  })
+}
+
 fn main() {
   var rng = random.new(1)
   var shuffled = rows_by(key => if key > 0 { rng.below(key) } else { none })
@@ -357,5 +422,6 @@ fn main() {
   many_faulty_paths()
   repairs()
   large_reports()
+  text_paths(shuffled)
   text_keys(rows_by(key => if key >= 1000 { key % 1000 } else { none }))
 }
