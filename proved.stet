@@ -7,7 +7,7 @@ import ./key_index { is_first_row }
 import ./outline as outlines { families_join, family, is_below_parent, keeps_rows, no_family }
 import ./repair_rules { is_plan_by_key, is_plan_by_path }
 import ./rules { are_unique }
-import ./tree_rows { DepthRepair, Faulty, Member, Outline, Plan, Repair }
+import ./tree_rows { DepthRepair, Faulty, Member, Outline, Plan, Repair, Salvage, Separator }
 
 // The package's first promise is that trees with unique keys come back the same, in all three
 // forms. Each `by_` function makes the calls that a user would.
@@ -276,6 +276,38 @@ pub fn repair_any_int_path_rows(
   path_of: fn(Record) -> List<Int>,
 ) -> Repair<Record, Int> {
   tree_rows.repair_path_rows(rows, path_of)
+}
+
+// The calls for paths as one text.
+
+pub fn any_text_path_rows(
+  rows: [Record],
+  separator: Separator,
+  text_of: fn(Record) -> Text,
+) -> Outline<Record> fails Faulty {
+  from rows
+
+  tree_rows.from_text_path_rows(rows, separator, text_of)
+}
+
+pub fn salvage_any_text_path_rows(
+  rows: [Record],
+  separator: Separator,
+  text_of: fn(Record) -> Text,
+) -> Salvage<Record> {
+  from rows
+
+  tree_rows.salvage_text_path_rows(rows, separator, text_of)
+}
+
+pub fn repair_any_text_path_rows(
+  rows: [Record],
+  separator: Separator,
+  text_of: fn(Record) -> Text,
+) -> Repair<Record, Text> {
+  from rows
+
+  tree_rows.repair_text_path_rows(rows, separator, text_of)
 }
 
 // A repair that's written in the form it was read in is read back with no fault. Each of these

@@ -321,6 +321,12 @@ pub fn from_text_path_rows<Row>(
   text_of: fn(Row) -> Text,
 ) -> Outline<Row> fails Faulty {
   from rows
+  spec paths = rows.map(row => path_keys(text_of(row), separator))
+  claim terminates
+  claim succeeds == rules.are_sound_by_path(paths)
+  claim if succeeds { result.entries.size == rows.size }
+  claim if succeeds { result.follows(rows, rules.links_by_path(paths)) }
+  claim if fails Faulty { faults: found } { rules.is_report_by_path(found, paths) }
 
   from_path_rows(rows, row => path_keys(text_of(row), separator))
 }
@@ -332,6 +338,12 @@ pub fn salvage_text_path_rows<Row>(
   text_of: fn(Row) -> Text,
 ) -> Salvage<Row> {
   from rows
+  spec paths = rows.map(row => path_keys(text_of(row), separator))
+  claim terminates
+  claim result.is_accounted_for(rows.size)
+  claim result.follows(rows, rules.links_by_path(paths))
+  claim rules.is_report_by_path(result.faults, paths)
+  claim result.faults.is_empty() == rules.are_sound_by_path(paths)
 
   salvage_path_rows(rows, row => path_keys(text_of(row), separator))
 }
@@ -343,10 +355,25 @@ pub fn repair_text_path_rows<Row>(
   text_of: fn(Row) -> Text,
 ) -> Repair<Row, Text> {
   from rows
+  spec paths = rows.map(row => path_keys(text_of(row), separator))
+  claim terminates
+  claim any plan: Plan<Text> {
+    result.follows(rows, plan)
+      and (any names: List<List<Text>> { repair_rules.is_plan_by_path(plan, names, paths) })
+      and repair_rules.has_each_row_once(plan, rows.size)
+      and repair_rules.keeps_sound_parents(plan, rules.links_by_path(paths))
+  }
+
+  claim result.faults == salvage_text_path_rows(rows, separator, text_of).faults
 
   repair_path_rows(rows, row => path_keys(text_of(row), separator))
 }
 
 // Returns the keys of a path that's held as one text. Separators at either end are ignored, and
 // several in a row count as one. They're found from left to right, and don't overlap.
-pub fn path_keys(text: Str, separator: Separator) -> List<Text> { path_text.keys(text, separator) }
+pub fn path_keys(text: Str, separator: Separator) -> List<Text> {
+  claim terminates
+  claim result == path_text.keys_in(text, separator)
+
+  path_text.keys(text, separator)
+}
