@@ -272,14 +272,46 @@ pub fn Outline.to_text_path_rows<Item, Row, E>(
   key_of: fn(Item) -> Text,
   make_row: fn(Item, take Text) -> Row fails E,
 ) -> List<Row> fails E | Faulty | Unwritable {
+  spec all_keys = @keys(key_of)
+  spec are_unique = rules.are_unique(@with_parents(all_keys))
+  claim terminates
+  claim (fails Faulty) == not are_unique
+  claim if fails Faulty { faults } {
+    rules.is_report_of_duplicates(faults, @with_parents(all_keys))
+  }
+
+  // No text is written that would be misread, and keys are refused for no other reason.
+  claim (fails Unwritable) == (are_unique and not @reads_back(all_keys, separator)) by {
+    writable_keys_read_back(self, all_keys, separator)
+  }
+
+  claim if fails Unwritable { entries } { @are_unwritable(entries, all_keys, separator) }
+  claim if succeeds {
+    result.size == @entries.size and every at, entry in @entries {
+      make_row(entry.item, @text_to(all_keys, at, separator)) returns row
+        and identical(result[at], row)
+    }
+  }
+
   keys = @entries.map(entry => key_of(entry.item))
   @refuse_duplicate_siblings(keys)
   @refuse_unwritable(keys, separator)
 
   var rows = List<Row>(), path = List<Text>()
   for at, entry in @entries {
+    invariant rows.size == at and every earlier in 0..at {
+      make_row(@entries[earlier].item, @text_to(keys, earlier, separator)) returns row
+        and identical(rows[earlier], row)
+    }
+
+    invariant path == if at == 0 { [] } else { @path_to(keys, at - 1) }
+
     path.truncate(entry.depth)
     path.push(keys[at])
+    prove path == @path_to(keys, at) by {
+      if at > 0 { path_is_shared(self, keys, at, at - 1) }
+    }
+
     rows.push(make_row(entry.item, path_text.of_keys(path, separator)))
   }
 
@@ -295,10 +327,18 @@ fn Outline.refuse_duplicate_siblings<Item, K: Key + Copy>(self, keys: [K]) fails
 
 fn Outline.refuse_unwritable<Item>(self, keys: [Text], separator: Separator) fails Unwritable {
   require keys.size == @entries.size
+  claim succeeds == every at in 0..keys.size { @is_writable(keys, at, separator) }
+  claim if fails Unwritable { entries: found } { @are_unwritable(found, keys, separator) }
 
   var entries = List<Size>()
   for at, key in keys {
+    invariant arrange.is_ascending(entries) and every each in entries { each < at }
+    invariant every earlier in 0..at {
+      entries.has(earlier) != @is_writable(keys, earlier, separator)
+    }
+
     has_children = at + 1 < @entries.size and @entries[at + 1].depth > @entries[at].depth
+    proof first_child_is_next(self, at)
     if not path_text.can_hold(key, separator, is_followed: has_children) { entries.push(at) }
   }
 
@@ -395,6 +435,44 @@ pub spec fn Outline.path_to<Item, K: Exact>(self, keys: [K], at: Int) -> [K] {
   claim 1 <= result.size <= at + 1
 
   if @parent_of(at) is some(parent) { @path_to(keys, parent) + [keys[at]] } else { [keys[at]] }
+}
+
+// An entry's path, with the separator between its keys.
+pub spec fn Outline.text_to<Item>(self, keys: [Text], at: Int, separator: Separator) -> [u8] {
+  require 0 <= at < @entries.size and keys.size == @entries.size
+
+  @path_to(keys, at).join(separator)
+}
+
+// Whether the keys that are read from each entry's text are those of its path.
+pub spec fn Outline.reads_back<Item>(self, keys: [Text], separator: Separator) -> Bool {
+  require keys.size == @entries.size
+
+  every at in 0..keys.size {
+    path_text.keys_in(@text_to(keys, at, separator), separator) == @path_to(keys, at)
+  }
+}
+
+// Whether these are all the entries whose keys can't be written, in order.
+pub spec fn Outline.are_unwritable<Item>(
+  self,
+  entries: [Size],
+  keys: [Text],
+  separator: Separator,
+) -> Bool {
+  arrange.is_ascending(entries)
+    and (every at in entries { at < keys.size })
+    and every at in 0..keys.size { entries.has(at) != @is_writable(keys, at, separator) }
+}
+
+spec fn Outline.is_writable<Item>(self, keys: [Text], at: Int, separator: Separator) -> Bool {
+  require 0 <= at < keys.size
+
+  path_text.is_writable(keys[at], separator, @is_parent(at))
+}
+
+spec fn Outline.is_parent<Item>(self, at: Int) -> Bool {
+  any child in 0..@entries.size { @parent_of(child) == at }
 }
 
 // Pairs each key with its entry's parent, so two of these are equal if siblings share a key.

@@ -1,5 +1,7 @@
 // Paths that are held as one text, with a separator between their keys.
 
+part proofs/path_text
+
 pub type Separator = Text where it.size > 0
 
 pub fn of_keys(path: [Text], separator: Separator) -> Text {

@@ -7,7 +7,9 @@ import ./key_index { is_first_row }
 import ./outline as outlines { families_join, family, is_below_parent, keeps_rows, no_family }
 import ./repair_rules { is_plan_by_key, is_plan_by_path }
 import ./rules { are_unique }
-import ./tree_rows { DepthRepair, Faulty, Member, Outline, Plan, Repair, Salvage, Separator }
+import ./tree_rows {
+  DepthRepair, Faulty, Member, Outline, Plan, Repair, Salvage, Separator, Unwritable,
+}
 
 // The package's first promise is that trees with unique keys come back the same, in all three
 // forms. Each `by_` function makes the calls that a user would.
@@ -308,6 +310,15 @@ pub fn repair_any_text_path_rows(
   from rows
 
   tree_rows.repair_text_path_rows(rows, separator, text_of)
+}
+
+pub fn make_any_text_path_rows(
+  outline: Outline<Record>,
+  separator: Separator,
+  key_of: fn(Record) -> Text,
+  make_row: fn(Record, take Text) -> Record fails Rejected,
+) -> List<Record> fails Rejected | Faulty | Unwritable {
+  outline.to_text_path_rows(separator, key_of, make_row)
 }
 
 // A repair that's written in the form it was read in is read back with no fault. Each of these
