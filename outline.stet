@@ -465,7 +465,7 @@ pub spec fn Outline.are_unwritable<Item>(
     and every at in 0..keys.size { entries.has(at) != @is_writable(keys, at, separator) }
 }
 
-spec fn Outline.is_writable<Item>(self, keys: [Text], at: Int, separator: Separator) -> Bool {
+pub spec fn Outline.is_writable<Item>(self, keys: [Text], at: Int, separator: Separator) -> Bool {
   require 0 <= at < keys.size
 
   path_text.is_writable(keys[at], separator, @is_parent(at))

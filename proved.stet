@@ -5,6 +5,7 @@ part proofs/round_trips
 import ./arrange
 import ./key_index { is_first_row }
 import ./outline as outlines { families_join, family, is_below_parent, keeps_rows, no_family }
+import ./path_text
 import ./repair_rules { is_plan_by_key, is_plan_by_path }
 import ./rules { are_unique }
 import ./tree_rows {
@@ -72,6 +73,46 @@ pub fn by_paths(roots: [Tree]) -> List<Tree> fails Faulty {
   spec paths = rows.map(row => row.place)
   proof has_path_links(outline, keys, paths)
   back = tree_rows.from_path_rows(rows, row => row.place)
+  proof keeps_rows(back, rows, rules.links_by_path(paths), outline.depths())
+  trees: List<Tree> = back.to_trees(tree_of)
+  proof builds_the_same(outline, roots, back, trees)
+  trees
+}
+
+// A row's key is read from its text, as the last one. A key that's safe in a parent is safe
+// anywhere.
+pub fn by_text_paths(roots: [Tree], separator: Separator) -> List<Tree> fails Faulty | Unwritable {
+  claim if are_unique(all_keys(roots))
+      and every key in all_keys(roots) { path_text.is_writable(key, separator, true) } {
+    succeeds
+  }
+
+  claim if succeeds { result == roots }
+
+  outline = tree_rows.from_trees(roots, tree => tree.children)
+  proof has_all_keys(outline, roots)
+  spec keys = outline.keys(tree => tree.key)
+  proof outlines.writable_keys_read_back(outline, keys, separator)
+  prove every key in keys {
+    if path_text.is_writable(key, separator, true) { path_text.is_writable(key, separator, false) }
+  } by {
+    path_text.can_be_last(key, separator)
+  }
+
+  rows = outline.to_text_path_rows(
+    separator,
+    tree => tree.key,
+    (tree, text) => {
+      Row {
+        key: tree_rows.path_keys(text, separator).last() else "",
+        value: tree.value,
+        place: text,
+      }
+    },
+  )
+  spec paths = rows.map(row => tree_rows.path_keys(row.place, separator))
+  proof has_path_links(outline, keys, paths)
+  back = tree_rows.from_text_path_rows(rows, separator, row => row.place)
   proof keeps_rows(back, rows, rules.links_by_path(paths), outline.depths())
   trees: List<Tree> = back.to_trees(tree_of)
   proof builds_the_same(outline, roots, back, trees)
@@ -391,5 +432,30 @@ pub fn repaired_by_paths(rows: [Record]) -> ProofOnly<Bool> fails Faulty {
   proof has_path_links(outline, keys, written.map(path => path))
   back = tree_rows.from_path_rows(written, path => path)
   proof keeps_rows(back, written, rules.links_by_path(written.map(path => path)), outline.depths())
+  proof_only(back.items() == written and back.depths() == outline.depths())
+}
+
+// Here each row's `path` has the keys of its text, only so that last_key_of can name it.
+pub fn repaired_by_text_paths(rows: [Record], separator: Separator) -> ProofOnly<Bool>
+    fails Faulty | Unwritable {
+  proved require every row in rows { row.path == path_text.keys_in(row.text, separator) }
+  claim succeeds and result
+
+  repair = tree_rows.repair_text_path_rows(rows, separator, row => row.text)
+  prove rows.map(row => tree_rows.path_keys(row.text, separator)) == rows.map(row => row.path)
+  outline = repair.outline()
+  spec keys = outline.keys(member => last_key_of(member))
+  proof repair_has_unique_siblings(repair, outline, rows, keys)
+  proof repair_has_writable_keys(repair, outline, rows, keys, separator)
+  proof outlines.writable_keys_read_back(outline, keys, separator)
+  written = outline.to_text_path_rows(
+    separator,
+    member => last_key_of(member),
+    (_, text) => (text, tree_rows.path_keys(text, separator)),
+  )
+  spec paths = written.map(row => tree_rows.path_keys(row.0, separator))
+  proof has_path_links(outline, keys, paths)
+  back = tree_rows.from_text_path_rows(written, separator, row => row.0)
+  proof keeps_rows(back, written, rules.links_by_path(paths), outline.depths())
   proof_only(back.items() == written and back.depths() == outline.depths())
 }

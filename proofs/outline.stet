@@ -51,7 +51,11 @@ proof fn first_child_is_next<Item>(outline: Outline<Item>, at: Int) {
   }
 }
 
-proof fn writable_keys_read_back<Item>(outline: Outline<Item>, keys: [Text], separator: Separator) {
+pub proof fn writable_keys_read_back<Item>(
+  outline: Outline<Item>,
+  keys: [Text],
+  separator: Separator,
+) {
   require keys.size == outline.entries.size
 
   spec are_writable = every at in 0..keys.size { outline.is_writable(keys, at, separator) }

@@ -351,3 +351,65 @@ proof fn extends_parent_path(
       [key]
     }
 }
+
+// Each key was read from some text, and a parent's was followed by another there.
+proof fn repair_has_writable_keys(
+  repair: Repair<Record, Text>,
+  outline: Outline<Member<Record, Text>>,
+  rows: [Record],
+  keys: [Text],
+  separator: Separator,
+) {
+  require outline.lists(repair.members, repair.places),
+    keys == outline.keys(member => last_key_of(member))
+  require every row in rows { row.path == path_text.keys_in(row.text, separator) }
+  require any plan: Plan<Text> {
+    repair.follows(rows, plan)
+      and any names: List<List<Text>> { is_plan_by_path(plan, names, rows.map(row => row.path)) }
+  }
+
+  spec are_writable = every at in 0..keys.size { outline.is_writable(keys, at, separator) }
+  claim are_writable
+
+  prove every plan: Plan<Text> {
+    every names: List<List<Text>> {
+      if repair.follows(rows, plan) and is_plan_by_path(plan, names, rows.map(row => row.path)) {
+        are_writable
+      }
+    }
+  } by {
+    prove every at in 0..keys.size {
+      path_text.is_writable(keys[at], separator, false)
+        and if outline.parent_of(at) is some(parent) {
+          path_text.is_writable(keys[parent], separator, true)
+        }
+    } by {
+      extends_parent_path(repair, outline, rows, plan, names, at)
+      if outline.parent_of(at) is some(parent) {
+        extends_parent_path(repair, outline, rows, plan, names, parent)
+      }
+
+      has_writable_name(rows, plan, names, repair.places[at].row, separator)
+    }
+  }
+}
+
+proof fn has_writable_name(
+  rows: [Record],
+  plan: Plan<Text>,
+  names: [List<Text>],
+  slot: Int,
+  separator: Separator,
+) {
+  require is_plan_by_path(plan, names, rows.map(row => row.path)), 0 <= slot < names.size
+  require every row in rows { row.path == path_text.keys_in(row.text, separator) }
+
+  spec name = names[slot]
+  claim name.size > 0 and path_text.is_writable(name[name.size - 1], separator, false)
+  claim if name.size > 1 { path_text.is_writable(name[name.size - 2], separator, true) }
+
+  row = rows[plan.slots[slot].position()]
+  prove repair_rules.passes_through(row.path, name)
+  path_text.finds_writable_keys(row.text, separator)
+  path_text.can_be_last(name[name.size - 1], separator)
+}
