@@ -45,10 +45,6 @@ proof fn first_child_is_next<Item>(outline: Outline<Item>, at: Int) {
 
   claim outline.is_parent(at)
     == (at + 1 < entries.size and entries[at + 1].depth > entries[at].depth)
-
-  prove if at + 1 < entries.size and entries[at + 1].depth > entries[at].depth {
-    outline.parent_of(at + 1) == at
-  }
 }
 
 pub proof fn writable_keys_read_back<Item>(
@@ -101,7 +97,6 @@ proof fn has_writable_path<Item>(
   claim path_text.are_writable(path, separator)
 
   if outline.parent_of(at) is some(parent) { has_writable_path(outline, keys, parent, separator) }
-  path_text.can_be_last(keys[at], separator)
 }
 
 proof fn has_writable_end<Item>(
@@ -118,11 +113,7 @@ proof fn has_writable_end<Item>(
     path_text.is_writable(keys[parent], separator, true)
   }
 
-  path = outline.path_to(keys, at)
-  path_text.joins_to_text(path, separator)
   path_text.finds_writable_keys(outline.text_to(keys, at, separator), separator)
-  prove path[path.size - 1] == keys[at]
-  prove if outline.parent_of(at) is some(parent) { path[path.size - 2] == keys[parent] }
 }
 
 // The values that are paired with this parent, in order.

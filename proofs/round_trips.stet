@@ -409,7 +409,6 @@ proof fn has_writable_name(
   claim if name.size > 1 { path_text.is_writable(name[name.size - 2], separator, true) }
 
   row = rows[plan.slots[slot].position()]
-  prove repair_rules.passes_through(row.path, name)
   path_text.finds_writable_keys(row.text, separator)
   path_text.can_be_last(name[name.size - 1], separator)
 }
