@@ -45,6 +45,7 @@ A conversion is two calls. The first reads your own nodes or rows into an `Outli
 | `from_depth_rows(rows, key_of, depth_of)` | Rows in outline order. A root's depth is 0 |
 | `from_unkeyed_depth_rows(rows, depth_of)` | The same, where rows may repeat, as a screw does in a parts list |
 | `from_path_rows(rows, path_of)` | Rows in any order. A path is the keys from a root down to the row itself |
+| `from_text_path_rows(rows, separator, text_of)` | The same, where a path is one text, such as `src/ui/menu` |
 
 The second is a method of the Outline. Any pair works, so rows can go straight to another form of rows.
 
@@ -54,6 +55,7 @@ The second is a method of the Outline. Any pair works, so rows can go straight t
 | `to_parent_rows(key_of, make_row)` | An item and its parent's key |
 | `to_depth_rows(make_row)` | An item and its depth |
 | `to_path_rows(key_of, make_row)` | An item and its path |
+| `to_text_path_rows(separator, key_of, make_row)` | An item and its path as one text |
 
 - `build` and `make_row` may fail, which ends the call with their failure. If `build` is a closure, name the result's type, as in `threads: List<Comment> = …`.
 - An Outline's `entries` lists each `item` with its `depth`, parents first.
@@ -95,6 +97,26 @@ threads: List<Comment> = repair.outline().to_trees((member, replies) => match me
 - `first_row` is the position of the earliest kept row that names the stand-in as its parent, or whose path passes through it. Among its siblings, the stand-in is ordered as if it had that position.
 - The outline borrows from the repair, as well as from your rows. A `Repair` makes a new one on each call of `outline()`.
 
+## Paths as one text
+A path with text keys can be one text, with a separator that you choose. `path_keys(text, separator)` returns the keys of one, so you can name a row's node by the last.
+
+```stet
+files = ["src/ui/menu", "/src/", "src//ui"]
+outline = tree_rows.from_text_path_rows(files, "/", file => file)
+crumbs = outline.to_text_path_rows(
+  " > ",
+  file => tree_rows.path_keys(file, "/").last() else panic("an empty path is a fault"),
+  (_, text) => text,
+)
+```
+
+`crumbs` is then `src`, `src > ui` and `src > ui > menu`. There are also `salvage_text_path_rows` and `repair_text_path_rows`. All three give what reading the keys as lists does.
+
+- A `Separator` is any text that isn't empty. If it comes from input, use `tree_rows.Separator.of(text)`, which is none for an empty one.
+- Reading ignores separators at either end, and counts several in a row as one, so a text with nothing else is an empty path. Spaces and case are kept, and count when keys are compared.
+- Separators are found from left to right, and don't overlap. With `::`, the keys of `a:::b` are `a` and `:b`.
+- Writing fails with `Faulty` if siblings share a key. Otherwise it fails with `Unwritable { entries }` if any text would be read back as other keys, since nothing is escaped. That lists the positions of the keys that are empty or hold the separator, and of any parent's key that would run into it, as `a:` would before `::`. Choose another separator for those, or use `to_path_rows`, which takes any keys.
+
 ## What's proved
 These hold of the public calls, for every input, within the limits that follow.
 
@@ -106,9 +128,10 @@ These hold of the public calls, for every input, within the limits that follow.
 - **Repairs read back.** A repair that's written in the form it was read in is read back strictly with no fault, in the same order and at the same depths. This is proved for one type of row with text keys, and for plain depths (proved.stet).
 - **Building trees.** Each node is what `build` makes of its item and its own children's nodes, in order, and the result is the roots' nodes.
 - **Writing rows.** There's one row for each entry, in order, which is what `make_row` makes of the item and its depth, its parent's key or its path. Apart from passing on `make_row`'s failure, `to_parent_rows` fails just when two items share a key, and `to_path_rows` just when two siblings do. They then report all of those, even if `make_row` would have failed.
+- **Paths as one text.** A text's keys are the parts between its separators, apart from empty ones. All that's said above of reading, salvaging and repairing paths holds of those keys. Writing gives `make_row` each entry's keys, joined by the separator, and refuses siblings that share a key as `to_path_rows` does. Otherwise it's refused just when some text wouldn't be read back as its keys, and lists just the entries described above. With any separator, a forest that's written comes back the same, and a repair of texts can be written with its own separator and is read back with no fault. Those two are proved for one type of tree and one type of row (proved.stet).
 - **No crash or hang.** No call panics or recurses, so no depth of tree exhausts the stack. Reading or repairing rows, building trees and writing rows always end, if your functions do.
 
-rules.stet defines what each form of rows means and what counts as a fault, and repair_rules.stet defines what a repair makes of it.
+rules.stet defines what each form of rows means and what counts as a fault, and repair_rules.stet defines what a repair makes of it. path_text.stet defines a text's keys, and which keys can be written.
 
 ### Where the proofs stop
 - The package is generic, and a proof only covers the types that it's checked for. proved.stet has each call checked for one type of node or row, with text keys, with Int keys and with any functions. Other types are only checked as the demo and test/large.stet use them. To have a claim proved for your own types, put it on your function that calls the package.
@@ -120,9 +143,10 @@ rules.stet defines what each form of rows means and what counts as a fault, and 
 No rule relies on a check at run time. Your build may still keep a few of the package's index checks, which are proved never to fail, and list them as places that can panic.
 
 ## What's only tested
-- When your functions are called: those that read a node or a row once for each, in order, `build` once for each item, with children first and siblings in order, and `make_row` once for each, in order, and not at all if there are duplicates. The first failure of either ends the call, and is the one that you get.
+- When your functions are called: those that read a node or a row once for each, in order, `build` once for each item, with children first and siblings in order, and `make_row` once for each, in order, and not at all if there are duplicates or unwritable keys. The first failure of either ends the call, and is the one that you get.
 - The whole answer for faulty rows, salvaged and repaired, in each form, is compared with a plain model, on all the small cases of several kinds and on generated ones, with Int keys and with text keys (tests/model.tests).
 - With the same rows, that a repair lists the salvaged rows in the salvage's own order, even those that aren't siblings, and lists sound rows just as a strict read does.
-- `fault.rows()`, and the text that describes a fault.
+- That reading texts gives the very same answer as reading their keys as lists, strictly, salvaged and repaired. What's proved is that both follow the same rules.
+- `fault.rows()`, and the texts that describe a fault and an `Unwritable`.
 - Round trips with Int keys, on generated forests and very deep chains.
-- Work is close to linear. test/large.stet runs up to a million rows in deep, wide and faulty shapes of each form, and also text keys, paths of up to a million keys, repairs, refusals to write rows, and reports that name a million rows. A round trip of a million rows took 0.1 to 0.5 s, or up to 1.2 s with paths. Repairing one path of a million keys and writing it with depths took 0.2 s. The size of path rows counts every key in every path.
+- Work is close to linear. test/large.stet runs up to a million rows in deep, wide and faulty shapes of each form, and also text keys, paths of up to a million keys, paths as texts with short and very long separators, repairs, refusals to write rows, and reports that name a million rows. A round trip of a million rows took 0.1 to 0.5 s, or up to 1.2 s with paths and 2 s with paths as texts. Repairing one path of a million keys and writing it with depths took 0.2 s, or 0.3 s from one text. The size of path rows counts every key in every path, or every byte of their texts.

@@ -49,7 +49,7 @@ fn export_parts() {
   products = [Part { name: "bicycle", parts: [Part { name: "frame" }, wheel] }]
 
   outline = tree_rows.from_trees(products, part => part.parts)
-  lines = outline.to_path_rows(part => part.name, (part, path) => "{path.join("/")},{part.count}")
+  lines = outline.to_text_path_rows("/", part => part.name, (part, path) => "{path},{part.count}")
   Console.print("path,count")
   for line in lines { Console.print(line) }
 }

@@ -113,3 +113,15 @@ test "duplicates are reported ahead of keys that can't be written" {
   roots = [folder("a/b"), folder(""), folder("")]
   expect written(roots, "/") fails Faulty { faults: [:duplicate([1, 2])] }
 }
+
+test "README.md's example changes the separator" {
+  files = ["src/ui/menu", "/src/", "src//ui"]
+  outline = tree_rows.from_text_path_rows(files, "/", file => file)
+  crumbs = outline.to_text_path_rows(
+    " > ",
+    file => tree_rows.path_keys(file, "/").last() else panic("an empty path is a fault"),
+    (_, text) => text,
+  )
+
+  expect crumbs == ["src", "src > ui", "src > ui > menu"]
+}
