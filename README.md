@@ -120,27 +120,30 @@ crumbs = outline.to_text_path_rows(
 ## What's proved
 These hold of the public calls, for every input, within the limits that follow.
 
-- **Trees come back the same.** A forest with unique keys is flattened and rebuilt without a failure, in all three forms, and the result equals it. This is proved for one type of tree, with a text key, a value and a list of children (proved.stet).
+- **Trees come back the same.** A forest with unique keys is flattened and rebuilt without a failure, in all three forms, and the result equals it. So it is with paths as one text, unless a key can't be written with your separator.
 - **Walking trees.** The outline's roots are your roots, and the entries under each node are its children, in order. No outline skips a depth.
-- **Reading rows.** Each row is under the parent that its key, depth or path gives, and siblings follow row order. A `from_…_rows` call that succeeds has every row once, and depth rows keep their order and their depths. A salvage has the roots and all their sound descendants, once each, and `left_out` is exactly the other rows.
+- **Reading rows.** Each row is under the parent that its key, depth or path gives, and siblings follow row order. A `from_…_rows` call that succeeds has every row once, and keeps the order and the depths of depth rows. A salvage keeps, once each, the roots and descendants that are sound, and `left_out` is exactly the other rows.
 - **Faults.** Every orphan, duplicate, loop, empty path, and skipped or negative depth is reported. Each fault that's reported is real, is listed once and has all of its rows, and they're ordered by their first rows. A `from_…_rows` call fails just when there's a fault, so sound rows are never refused.
-- **Repairs.** Every row is there once, apart from those in `left_out`, which is exactly the empty paths and later duplicates. The rows' parents, the stand-ins and the order of siblings are as described above, and no stand-in is a leaf. The faults equal a salvage's. A row that a salvage keeps has the same parent, and real siblings follow row order. Sound depth rows keep their order and their depths.
-- **Repairs read back.** A repair that's written in the form it was read in is read back strictly with no fault, in the same order and at the same depths. This is proved for one type of row with text keys, and for plain depths (proved.stet).
+- **Repairs.** Every row is there once, apart from those in `left_out`, which is exactly the empty paths and later duplicates. The rows' parents, the stand-ins and the order of siblings are as described above, and no stand-in is a leaf. The faults equal a salvage's. A row that a salvage keeps has the same parent, and siblings that are rows follow row order. If depth rows have no fault at all, they keep their order and their depths.
+- **Repairs read back.** A repair can be written in the form it was read in, with the same keys and, for text paths, the same separator. A strict read of that finds no fault, and gives the same order and depths.
 - **Building trees.** Each node is what `build` makes of its item and its own children's nodes, in order, and the result is the roots' nodes.
-- **Writing rows.** There's one row for each entry, in order, which is what `make_row` makes of the item and its depth, its parent's key or its path. Apart from passing on `make_row`'s failure, `to_parent_rows` fails just when two items share a key, and `to_path_rows` just when two siblings do. They then report all of those, even if `make_row` would have failed.
-- **Paths as one text.** A text's keys are the parts between its separators, apart from empty ones. All that's said above of reading, salvaging and repairing paths holds of those keys. Writing gives `make_row` each entry's keys, joined by the separator, and refuses siblings that share a key as `to_path_rows` does. Otherwise it's refused just when some text wouldn't be read back as its keys, and lists just the entries described above. With any separator, a forest that's written comes back the same, and a repair of texts can be written with its own separator and is read back with no fault. Those two are proved for one type of tree and one type of row (proved.stet).
+- **Writing rows.** There's one row for each entry, in order, which is what `make_row` makes of the item and its depth, its parent's key or its path. A path's text is its keys, joined by the separator.
+- **Refusing to write.** Parent rows fail with `Faulty` just when two items share a key, and paths just when two siblings do. Without such duplicates, text paths fail with `Unwritable` just when some text would be read back as other keys. Either failure lists all the entries at fault, even if `make_row` would have failed. The only other failure is `make_row`'s own.
+- **Reading paths as one text.** A text's keys are the parts between its separators, apart from empty ones. All that's said above of reading, salvaging and repairing paths holds of those keys.
 - **No crash or hang.** No call panics or recurses, so no depth of tree exhausts the stack. Reading or repairing rows, building trees and writing rows always end, if your functions do.
 
 rules.stet defines what each form of rows means and what counts as a fault, and repair_rules.stet defines what a repair makes of it. path_text.stet defines a text's keys, and which keys can be written.
 
 ### Where the proofs stop
 - The package is generic, and a proof only covers the types that it's checked for. proved.stet has each call checked for one type of node or row, with text keys, with Int keys and with any functions. Other types are only checked as the demo and test/large.stet use them. To have a claim proved for your own types, put it on your function that calls the package.
+- "Trees come back the same" is proved for one type of tree, with a text key, a value and a list of children. "Repairs read back" is proved for one type of row with text keys, and for plain depths. Both are in proved.stet.
 - What's said of results is for functions of yours that only compute an answer. It doesn't cover one that uses a port or edits what it captures.
+- The proofs take it that a separator isn't empty. If you pass a plain Text, that's checked at your call, and an empty one panics. `Separator.of` avoids that.
 - A panic in your own functions isn't ruled out, and nor is running out of memory.
 - Hashing or comparing a key can exhaust the stack if the key is itself a deeply nested value, such as a whole subtree.
 - Walking trees isn't proved to end, since `children_of` could go on forever.
 
-No rule relies on a check at run time. Your build may still keep a few of the package's index checks, which are proved never to fail, and list them as places that can panic.
+Apart from that check of the separator, no rule relies on a check at run time. Your build may still keep a few of the package's index checks, which are proved never to fail, and list them as places that can panic.
 
 ## What's only tested
 - When your functions are called: those that read a node or a row once for each, in order, `build` once for each item, with children first and siblings in order, and `make_row` once for each, in order, and not at all if there are duplicates or unwritable keys. The first failure of either ends the call, and is the one that you get.
