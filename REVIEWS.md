@@ -16,3 +16,19 @@ Each of these follows what README.md or NOTES.md says, but could hurt a user. Th
 2. **Not every hierarchy can be written as text paths,** though the ticket says that any can. Writing `Music[AC/DC]` with `/` fails with `Unwritable { entries: [1] }`, so one name stops a whole export. Writing it as it is would give back another tree. This is the open question in NOTES.md.
 3. **An empty separator from input stops the caller's program.** `path_keys("a/b", separator)` builds with a plain Text, and panics at the call if that's empty. `Separator.of` avoids it, but nothing makes a user call that.
 4. **With ` > `, a separator that has lost a space becomes part of a key, with no fault.** A strict read of `Home`, `Home > > Pots`, `Home > Kitchen >`, `Home > Kitchen` gives `Home[> Pots, Kitchen >, Kitchen]`. Trimming a spreadsheet's cells makes such texts from `Home >  > Pots` and `Home > Kitchen > `.
+
+## 2027-01-06, at 632bd5b
+No bug found. This review looked where the one above didn't.
+
+### What was tried
+All of it ran in programs that import the package, which aren't committed.
+- Twenty sets of keys, each on 10,000 random inputs, whose answers were compared with those for plain Int keys: salvages and repairs of parent keys, depths and paths, and writes of parent keys and paths. They included `none` as a key, empty texts and lists, an empty record, padded records, variants, Decimals, and u64s and i128s too large for an Int. Every row held a NaN. Every answer agreed.
+- Ways to build a chain of a million nodes that might copy subtrees: README.md's repair example, `{ ..node, replies }`, reading the children after storing them, and nodes of a `unique type`. Each took under 0.3 s. Four tasks built such chains from one Outline.
+- A million paths that differ only in where their separators fall, a million that are 20 zeros and ones, and a million nested keys that differ only 21 levels down. Each repair took 3 to 5 s, and the times grew in step with the rows.
+- JavaScript and Wasm builds of an importer, with a million rows as a chain, a loop and a list of files, the ticket's case 7, and keys with emoji and byte order marks. The counts and keys were right, and no stack ran out. Wasm took up to 2 s, and JavaScript up to 9 s.
+- The release of the package, and of an importer that says `must not panic` and reads and writes every form, with pairs and bytes as keys.
+
+### For the owner to decide
+Neither breaks a rule in README.md or NOTES.md, but each could hurt a user. The four above still stand.
+1. **A loop that hangs from a root is never reported as a loop.** README.md says to read ids that might form a loop as parent rows. For a wheel that contains itself, those are `bike`, `wheel` in `bike`, `hub` in `wheel`, and `wheel` in `hub`. The only fault is `rows 1, 3 are duplicates`. A harmless shared part gets the very same report: `bike`, `screw` in `bike`, `hub` in `bike`, and `screw` in `hub`. So a user whose parts may repeat can't tell from the faults whether walking them will end. NOTES.md says that a later duplicate is never part of a loop.
+2. **A named `build` that leaves out `take` is very slow on deep trees in a development build.** With `fn comment(post: Post, replies: List<Comment>)`, a chain of 10,000 rows took 10 s under `stet run`, and one of 200,000 was stopped after three minutes. With `take`, as README.md's example has it, or under `stet build`, the first took 1 ms or less. `stet check` gives no warning, and README.md doesn't say that `take` matters.
