@@ -28,6 +28,7 @@ pub type DepthRepair<Row> = repair.DepthRepair<Row>
 pub type Fault = faults.Fault
 pub type Faulty = faults.Faulty
 pub type Unwritable = faults.Unwritable
+pub type Looped<K: Owned> = faults.Looped<K>
 pub type Rows = faults.Rows
 pub type Separator = path_text.Separator
 
@@ -59,6 +60,26 @@ pub fn from_trees_by<Node>(
   }
 
   outline.of_trees(roots, children_of)
+}
+
+// Like from_trees, for nodes that might contain themselves, such as ids whose children are looked
+// up. It fails at the first node in reading order that has the key of one of its own ancestors,
+// without asking for that node's children. A key may repeat anywhere else.
+pub fn from_keyed_trees<Node, K: Key + Copy + Owned>(
+  roots: [Node],
+  _key_of: fn(Node) -> K,
+  children_of: fn(Node) -> [Node],
+) -> Outline<Node> fails Looped<K> {
+  from_trees(roots, children_of)
+}
+
+// Like from_keyed_trees, with children that are gathered as for from_trees_by.
+pub fn from_keyed_trees_by<Node, K: Key + Copy + Owned>(
+  roots: [Node],
+  _key_of: fn(Node) -> K,
+  children_of: fn(Node) -> List<read Node>,
+) -> Outline<Node> fails Looped<K> {
+  from_trees_by(roots, children_of)
 }
 
 fn borrow_each<Node>(nodes: [Node]) -> List<read Node> {
