@@ -91,11 +91,3 @@ Unwritable is Shown {
     "keys that are empty or clash with the separator are at entries {listed(@entries)}"
   }
 }
-
-// The failure for a node that has the key of one of its own ancestors. It has the keys from that
-// ancestor down to the node's parent.
-pub data Looped<K: Owned> { keys: List<K> }
-
-Looped<K: Owned + Shown> is Shown {
-  fn text(self) -> Text { "the trees loop through {@keys.map(key => "{key}").join(", ")}" }
-}

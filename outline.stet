@@ -494,3 +494,44 @@ pub spec fn Outline.under<Item, T>(self, parent: Int?, values: [T]) -> [T] {
 
   range_list(0, values.size).filter(at => @parent_of(at) == parent).map(at => values[at])
 }
+
+// Whether it has these roots, and under each entry its children, in order.
+pub spec fn Outline.is_walk_of<Node>(self, roots: [Node], children_of: fn(Node) -> [Node]) -> Bool {
+  identical(@under(none, @items()), roots) and every at, entry in @entries {
+    identical(@under(at, @items()), children_of(entry.item))
+  }
+}
+
+// Whether no entry is below another with the same key.
+pub spec fn Outline.has_no_loop<Node, K: Equal>(self, key_of: fn(Node) -> K) -> Bool {
+  every at in 0..@entries.size { rules.are_unique(@path_to(@keys(key_of), at)) }
+}
+
+// Whether some way down from a root ends by going round these keys, and back to the first of them,
+// which is the only time that it repeats a key.
+pub spec fn has_loop<Node, K: Equal>(
+  roots: [Node],
+  key_of: fn(Node) -> K,
+  children_of: fn(Node) -> [Node],
+  keys: [K],
+) -> Bool {
+  any nodes: List<Node> {
+    is_way_down(nodes, roots, children_of) and ends_with_loop(nodes.map(key_of), keys)
+  }
+}
+
+// Whether the first node is a root, and each other is a child of the one before it.
+spec fn is_way_down<Node>(nodes: [Node], roots: [Node], children_of: fn(Node) -> [Node]) -> Bool {
+  every depth, node in nodes {
+    siblings = if depth == 0 { roots } else { children_of(nodes[depth - 1]) }
+    any sibling in siblings { identical(sibling, node) }
+  }
+}
+
+spec fn ends_with_loop<K: Equal + Exact>(path: [K], keys: [K]) -> Bool {
+  last = path.size - 1
+  1 <= keys.size <= last
+    and path[last - keys.size..last] == keys
+    and path[last] == keys[0]
+    and rules.are_unique(path[..last])
+}

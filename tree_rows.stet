@@ -28,7 +28,6 @@ pub type DepthRepair<Row> = repair.DepthRepair<Row>
 pub type Fault = faults.Fault
 pub type Faulty = faults.Faulty
 pub type Unwritable = faults.Unwritable
-pub type Looped<K: Owned> = faults.Looped<K>
 pub type Rows = faults.Rows
 pub type Separator = path_text.Separator
 
@@ -37,6 +36,15 @@ pub type Link = arrange.Link
 pub type Place = arrange.Place
 pub type Plan<K> = mending.Plan<K>
 pub type Slot<K> = mending.Slot<K>
+
+// The failure for a node that has the key of one of its own ancestors. It has the keys from that
+// ancestor down to the node's parent. It's declared here since a `catch` can't name a generic type
+// through an alias.
+pub data Looped<K: Owned> { keys: List<K> }
+
+Looped<K: Owned + Shown> is Shown {
+  fn text(self) -> Text { "the trees loop through {@keys.map(key => "{key}").join(", ")}" }
+}
 
 // Reads trees whose nodes keep their children in a list.
 pub fn from_trees<Node>(roots: [Node], children_of: fn(Node) -> [Node]) -> Outline<Node> {
@@ -67,18 +75,30 @@ pub fn from_trees_by<Node>(
 // without asking for that node's children. A key may repeat anywhere else.
 pub fn from_keyed_trees<Node, K: Key + Copy + Owned>(
   roots: [Node],
-  _key_of: fn(Node) -> K,
+  key_of: fn(Node) -> K,
   children_of: fn(Node) -> [Node],
 ) -> Outline<Node> fails Looped<K> {
+  claim if succeeds { result.is_walk_of(roots, node => children_of(node)) }
+  claim if succeeds { result.has_no_loop(key_of) }
+  claim if fails Looped { keys } {
+    outline.has_loop(roots, key_of, node => children_of(node), keys)
+  }
+
   from_trees(roots, children_of)
 }
 
 // Like from_keyed_trees, with children that are gathered as for from_trees_by.
 pub fn from_keyed_trees_by<Node, K: Key + Copy + Owned>(
   roots: [Node],
-  _key_of: fn(Node) -> K,
+  key_of: fn(Node) -> K,
   children_of: fn(Node) -> List<read Node>,
 ) -> Outline<Node> fails Looped<K> {
+  claim if succeeds { result.is_walk_of(roots, node => children_of(node)) }
+  claim if succeeds { result.has_no_loop(key_of) }
+  claim if fails Looped { keys } {
+    outline.has_loop(roots, key_of, node => children_of(node), keys)
+  }
+
   from_trees_by(roots, children_of)
 }
 

@@ -1,6 +1,6 @@
 // Walks with keys, which refuse a node that's below another with its key.
 import tree_rows { Looped, Outline }
-import ./samples { with_children }
+import ./samples { forest, text_key, with_children }
 
 // The two ways of getting a node's children.
 type Way = listed | gathered
@@ -42,8 +42,8 @@ fn walk_ids(way: Way, roots: [Text], parts: [(Text, List<Text>)]) -> Walked {
         children.get(id) else []
       },
     )
-  ) catch looped {
-    "loop {looped.keys.join(", ")}"
+  ) catch Looped { keys } {
+    "loop {keys.join(", ")}"
   }
 
   Walked { answer, keyed, opened }
@@ -102,4 +102,72 @@ test "a tree that ends is still refused for an ancestor's key, but only by a wal
 
 test "a loop's text names its keys" {
   expect "{Looped<Text> { keys: ["wheel", "hub"] }}" == "the trees loop through wheel, hub"
+}
+
+// A plain model of the walk, which recurses and searches the path. It returns the trees of `ids`,
+// or fails with the loop.
+fn model_trees(
+  ids: [Text],
+  parts: [(Text, List<Text>)],
+  ancestors: [Text],
+  edit walked: Walked,
+) -> List<Text> fails Looped<Text> {
+  var trees = List<Text>()
+  for id in ids {
+    walked.keyed.push(id)
+    if ancestors.find(id) is some(depth) { fail Looped { keys: ancestors[depth..].list() } }
+    walked.opened.push(id)
+    children = parts.filter(part => part.0 == id).flat_map(part => part.1)
+    trees.push(with_children(id, model_trees(children, parts, ancestors + [id], edit walked)))
+  }
+
+  trees
+}
+
+fn expect_model(roots: [Text], parts: [(Text, List<Text>)]) {
+  var model = Walked { answer: "", keyed: [], opened: [] }
+  model.answer = model_trees(roots, parts, [], edit model).join(", ") catch Looped { keys } {
+    "loop {keys.join(", ")}"
+  }
+
+  for way in Way.all { expect walk_ids(way, roots, parts) == model }
+}
+
+test "three ids with up to two children each are walked as the model does" {
+  ids: List<Text> = ["a", "b", "c"]
+  var lists: List<List<Text>> = [[]]
+  for first in ids {
+    lists.push([first])
+    for second in ids { lists.push([first, second]) }
+  }
+
+  for of_a in lists {
+    for of_b in lists {
+      for of_c in lists {
+        expect_model(["a", "b", "a"], [("a", of_a), ("b", of_b), ("c", of_c)])
+      }
+    }
+  }
+}
+
+// These are few enough that ids are often shared, and no walk comes near walk_ids' limit.
+type Id = Int where 0 <= it < 8
+type Roots = List<Id> where it.size <= 4
+type Pairs = List<(Id, Id)> where it.size <= 12
+
+test "any parts list is walked as the model does" (roots: Roots, pairs: Pairs, may_loop: Bool) {
+  // Most lists would have a loop, so half of them only lead from lower ids to higher ones.
+  links: List<(Int, Int)> =
+    pairs.map(((a, b)) => if may_loop { (a, b) } else { (min(a, b), max(a, b) + 1) })
+  parts = List.filled_by(8, id => {
+    (text_key(id), links.filter(link => link.0 == id).map(link => text_key(link.1)))
+  })
+
+  expect_model(roots.map(id => text_key(id)), parts)
+}
+
+test "with no loop, the entries are those of a walk without keys" (picks: List<u8>) {
+  roots = forest(picks)
+  outline = walk(each(Way.all), roots, node => node.key, node => node.children)
+  expect outline.entries == tree_rows.from_trees(roots, node => node.children).entries
 }
