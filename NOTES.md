@@ -14,6 +14,8 @@
 8. A repair never disturbs what's sound. Each row that a salvage keeps has the same parent and the same order among those rows, so sound rows give just what a strict read gives.
 9. A repaired hierarchy, written in the form that it was read in, is read back strictly with no fault, as the same trees.
 10. Reading paths as texts gives the same trees, faults and left-out rows as reading their keys as lists does.
+11. A walk with keys never lists a node below another with the same key, and any loop that it reports is really there. It refuses nothing else, and with no loop it gives just what a walk without keys does.
+12. A walk with keys does work that's close to linear in the nodes that it reaches, however many of their siblings it never gets to.
 
 ## Other rules that a user would notice
 - Faults are ordered by the first row that each names. A loop starts at its earliest row, and a row that only leads into a loop isn't named in it, though a salvage leaves it out.

@@ -7,7 +7,9 @@ import ./arrange { Link, Place }
 import ./faults { Faulty, Unwritable }
 import ./key_index
 import ./path_text { Separator }
+import ./pending { Pending, Siblings }
 import ./rules { row_above }
+import ./tree_rows { Looped }
 
 // An item is a node of a tree, or a row. A root has depth 0.
 pub data Entry<Item> { item: read Item, depth: Size }
@@ -17,61 +19,45 @@ pub data Entry<Item> { item: read Item, depth: Size }
 pub type Outline<Item> { pub readonly entries: List<Entry<Item>> }
   claim skips_no_depth(@entries)
 
-pub fn of_trees<Node>(roots: [Node], children_of: fn(Node) -> List<read Node>) -> Outline<Node> {
-  claim identical(result.under(none, result.items()), roots)
-  claim every at, entry in result.entries {
-    identical(result.under(at, result.items()), children_of(entry.item))
+pub fn of_trees<Node>(roots: [Node], children_of: fn(Node) -> Siblings<Node>) -> Outline<Node> {
+  claim result.is_walk_of(roots, node => children_of(node).nodes())
+
+  var entries = List<Entry<Node>>(), ahead = Pending.new(roots)
+  while ahead.pop() is some((item, depth)) {
+    ahead.push(children_of(item), depth + 1)
+    entries.push(Entry { item, depth })
   }
 
-  var entries = List<Entry<Node>>(), pending = List<Entry<Node>>()
+  Outline { entries }
+}
 
-  // Siblings are pushed in reverse, so that the first is popped first.
-  for root in reverse roots { pending.push(Entry { item: root, depth: 0 }) }
-
-  // These pair each node with its parent's position, in reading order.
-  spec var walked = with_parent(none, roots[..0])
-  spec var waiting = with_parent(none, roots)
-  proof one_family(none, roots)
-  while pending.pop() is some(entry) {
-    invariant every each in pending { each.depth <= entries.size }
-    invariant skips_no_depth(entries)
-    invariant are_walked(walked, entries)
-    invariant are_waiting(waiting, pending, entries)
-
-    // Each node that has been walked has all of its children, either walked or waiting.
-    invariant identical(family(none, walked + waiting), roots)
-    invariant every at, each in entries {
-      identical(family(at, walked + waiting), children_of(each.item))
-    }
-
-    spec others = pending
-    children = children_of(entry.item)
-    for rank, child in reverse children {
-      invariant every each in pending { each.depth <= entries.size + 1 }
-      invariant pending.size == others.size + children.size - rank
-      invariant every at, each in pending {
-        if at < others.size {
-          identical(each, others[at])
-        } else {
-          each.depth == entry.depth + 1
-            and identical(each.item, children[children.size - 1 - (at - others.size)])
-        }
-      }
-
-      pending.push(Entry { item: child, depth: entry.depth + 1 })
-    }
-
-    spec family_before = walked + waiting
-    spec walked = walked + [waiting[0]]
-    prove identical(family_before, walked + waiting[1..])
-    proof adds_family(walked, waiting[1..], entries.size, children)
-    spec waiting = with_parent(entries.size, children) + waiting[1..]
-    entries.push(entry)
+pub fn of_keyed_trees<Node, K: Key + Copy + Owned>(
+  roots: [Node],
+  key_of: fn(Node) -> K,
+  children_of: fn(Node) -> Siblings<Node>,
+) -> Outline<Node> fails Looped<K> {
+  claim if succeeds { result.is_walk_of(roots, node => children_of(node).nodes()) }
+  claim if succeeds { result.has_no_loop(key_of) }
+  claim if fails Looped { keys } {
+    has_loop(roots, key_of, node => children_of(node).nodes(), keys)
   }
 
-  outline = Outline { entries }
-  prove identical(walked + waiting, outline.with_parents(outline.items()))
-  outline
+  var entries = List<Entry<Node>>(), ahead = Pending.new(roots), path = Set<K>()
+  while ahead.pop() is some((item, depth)) {
+    step_to(edit path, key_of(item), depth)
+    ahead.push(children_of(item), depth + 1)
+    entries.push(Entry { item, depth })
+  }
+
+  Outline { entries }
+}
+
+// Turns the last node's path into the next one's. A path is its keys from the root down, and the
+// Set keeps them in that order so long as only the last is ever removed.
+fn step_to<K: Key + Copy + Owned>(edit path: Set<K>, take key: K, depth: Size) fails Looped<K> {
+  while path.size > depth { path.swap_remove(path.key_at(path.size - 1)) }
+  if path.position(key) is some(ancestor) { fail Looped { keys: path.keys()[ancestor..].list() } }
+  path.put(key)
 }
 
 pub fn of_places<Row>(rows: [Row], places: [Place]) -> Outline<Row> {
@@ -497,9 +483,8 @@ pub spec fn Outline.under<Item, T>(self, parent: Int?, values: [T]) -> [T] {
 
 // Whether it has these roots, and under each entry its children, in order.
 pub spec fn Outline.is_walk_of<Node>(self, roots: [Node], children_of: fn(Node) -> [Node]) -> Bool {
-  identical(@under(none, @items()), roots) and every at, entry in @entries {
-    identical(@under(at, @items()), children_of(entry.item))
-  }
+  identical(@under(none, @items()), roots)
+    and every at, entry in @entries { identical(@under(at, @items()), children_of(entry.item)) }
 }
 
 // Whether no entry is below another with the same key.

@@ -43,7 +43,9 @@ pub type Slot<K> = mending.Slot<K>
 pub data Looped<K: Owned> { keys: List<K> }
 
 Looped<K: Owned + Shown> is Shown {
-  fn text(self) -> Text { "the trees loop through {@keys.map(key => "{key}").join(", ")}" }
+  fn text(self) -> Text {
+    "the trees loop through {@keys.map(key => "{key}").join(", ")}"
+  }
 }
 
 // Reads trees whose nodes keep their children in a list.
@@ -53,7 +55,7 @@ pub fn from_trees<Node>(roots: [Node], children_of: fn(Node) -> [Node]) -> Outli
     identical(result.under(at, result.items()), children_of(entry.item))
   }
 
-  outline.of_trees(roots, node => borrow_each(children_of(node)))
+  outline.of_trees(roots, node => :listed(children_of(node)))
 }
 
 // Reads trees of any other shape, such as those with a left and a right child, or a Map of them.
@@ -67,7 +69,7 @@ pub fn from_trees_by<Node>(
     identical(result.under(at, result.items()), children_of(entry.item))
   }
 
-  outline.of_trees(roots, children_of)
+  outline.of_trees(roots, node => :gathered(children_of(node)))
 }
 
 // Like from_trees, for nodes that might contain themselves, such as ids whose children are looked
@@ -84,7 +86,7 @@ pub fn from_keyed_trees<Node, K: Key + Copy + Owned>(
     outline.has_loop(roots, key_of, node => children_of(node), keys)
   }
 
-  from_trees(roots, children_of)
+  outline.of_keyed_trees(roots, key_of, node => :listed(children_of(node)))
 }
 
 // Like from_keyed_trees, with children that are gathered as for from_trees_by.
@@ -99,15 +101,7 @@ pub fn from_keyed_trees_by<Node, K: Key + Copy + Owned>(
     outline.has_loop(roots, key_of, node => children_of(node), keys)
   }
 
-  from_trees_by(roots, children_of)
-}
-
-fn borrow_each<Node>(nodes: [Node]) -> List<read Node> {
-  claim identical(result, nodes)
-
-  var borrowed = List<read Node>()
-  for node in nodes { borrowed.push(node) }
-  borrowed
+  outline.of_keyed_trees(roots, key_of, node => :gathered(children_of(node)))
 }
 
 // Reads rows that each have a key and their parent's key, which is none for a root. A parent may
