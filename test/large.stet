@@ -1,7 +1,7 @@
 // Runs a million rows through each conversion, in the shapes that would be slowest or deepest, and
 // prints the times. Work that grew with the square of the rows would take hours.
 import random
-import tree_rows { Fault, Faulty, Outline, Repair, Salvage, Separator, Unwritable }
+import tree_rows { Fault, Faulty, Looped, Outline, Repair, Salvage, Separator, Unwritable }
 
 const size = 1_000_000
 
@@ -393,6 +393,68 @@ fn text_paths(shuffled: [Row]) {
   })
 }
 
+// What a walk with keys comes to: each id with its depth, or a loop.
+type Walked = listed(List<(Int, Int)>) | looped(List<Int>)
+
+fn listed(outline: Outline<Int>) -> Walked {
+  :listed(outline.to_depth_rows((id, depth) => (id, Int(depth))))
+}
+
+// Walks from the root 0. Each id is its own key.
+fn walk_lists(name: Str, children_of: fn(Int) -> [Int], expected: Walked) {
+  timed("walking {name}", () => {
+    found = listed(tree_rows.from_keyed_trees([0], id => id, children_of)) catch Looped { keys } {
+      :looped(keys)
+    }
+
+    check(found == expected, name)
+  })
+}
+
+fn walk_both_ways(name: Str, children_of: fn(Int) -> [Int], expected: Walked) {
+  walk_lists(name, children_of, expected)
+  timed("walking {name}, with gathered children", () => {
+    found = {
+      outline = tree_rows.from_keyed_trees_by([0], id => id, id => gathered(children_of(id)))
+      listed(outline)
+    } catch Looped { keys } {
+      :looped(keys)
+    }
+
+    check(found == expected, name)
+  })
+}
+
+fn gathered(ids: [Int]) -> List<read Int> {
+  var children = List<read Int>()
+  for id in ids { children.push(id) }
+  children
+}
+
+fn walks_with_keys() {
+  last = size - 1
+  ids = List.filled_by(size, id => id)
+  var next: List<List<Int>> = ids.map(id => if id < last { [id + 1] } else { [] })
+  walk_both_ways("a chain", id => next[id], :listed(ids.map(id => (id, id))))
+  next[last] = [1]
+  walk_both_ways("one loop", id => next[id], :looped(ids[1..].list()))
+
+  // A walk that searched or copied the path for each node would take hours on this.
+  half = size / 2
+  screw = last
+  next[screw] = []
+  next[half - 1] = List.filled(half, screw)
+  screws = ids.map(id => if id < half { (id, id) } else { (screw, half) })
+  walk_both_ways("many screws at the end of a chain", id => next[id], :listed(screws))
+
+  // So would one that went through all the children of each node. It only reaches the first.
+  walk_lists(
+    "a loop in which each id has all the later ones as children",
+    id => if id < last { ids[id + 1..] } else { ids[..] },
+    :looped(ids),
+  )
+}
+
 fn main() {
   var rng = random.new(1)
   var shuffled = rows_by(key => if key > 0 { rng.below(key) } else { none })
@@ -421,6 +483,7 @@ fn main() {
   long_paths()
   many_faulty_paths()
   repairs()
+  walks_with_keys()
   large_reports()
   text_paths(shuffled)
   text_keys(rows_by(key => if key >= 1000 { key % 1000 } else { none }))
