@@ -6,35 +6,40 @@ pub type Siblings<Node> = listed([Node]) | gathered(List<read Node>)
 // A list of siblings is kept whole, and not as an item for each. A walk may stop at a loop, and the
 // siblings that it never reaches can be far more than the nodes that it does.
 pub type Pending<Node> { runs: List<Run<Node>> }
+  claim every run in @runs { run.next < run.siblings.nodes().size }
 
-// A node, and the siblings that follow it in its list.
-type Run<Node> { first: read Node, rest: [Node], depth: Size }
+// The siblings from `next` on.
+type Run<Node> { siblings: Siblings<Node>, next: Size, depth: Size }
 
 pub fn Pending.new(roots: [Node]) -> Pending<Node> {
   var pending = Pending<Node> { runs: [] }
-  pending.push_list(roots, 0)
+  pending.push(:listed(roots), 0)
   pending
 }
 
 // Puts the siblings ahead of the other nodes.
 pub fn Pending.push(edit self, take siblings: Siblings<Node>, depth: Size) {
-  match siblings {
-    :listed(nodes) => @push_list(nodes, depth)
-    :gathered(nodes) => for first in reverse nodes { @runs.push(Run { first, rest: [], depth }) }
-  }
+  if siblings.count() > 0 { @runs.push(Run { siblings, next: 0, depth }) }
 }
 
 // Removes the next node in reading order, and returns it with its depth.
 pub fn Pending.pop(edit self) -> (read Node, Size)? {
-  run = try @runs.pop()
-  @push_list(run.rest, run.depth)
-  (run.first, run.depth)
+  edit run = try @runs.last()
+  found: (read Node, Size) = match run.siblings {
+    :listed(nodes) => (nodes[run.next], run.depth)
+    :gathered(nodes) => (nodes[run.next], run.depth)
+  }
+
+  run.next += 1
+  if run.next == run.siblings.count() { _ = @runs.pop() }
+  found
 }
 
-fn Pending.push_list(edit self, nodes: [Node], depth: Size) {
-  from nodes
-
-  if not nodes.is_empty() { @runs.push(Run { first: nodes[0], rest: nodes[1..], depth }) }
+fn Siblings.count(self) -> Size {
+  match self {
+    :listed(nodes) => nodes.size
+    :gathered(nodes) => nodes.size
+  }
 }
 
 // The claims are written in these terms.
