@@ -1,13 +1,13 @@
 // The form that every conversion passes through: a forest's items in reading order, each with its
 // depth. Nothing here recurses, so the depth of a tree costs memory and not stack.
 
-part proofs/outline
+part proofs/outline, proofs/walk
 
 import ./arrange { Link, Place }
 import ./faults { Faulty, Unwritable }
 import ./key_index
 import ./path_text { Separator }
-import ./pending { Pending, Siblings }
+import ./pending { Pending, Siblings, at_depth }
 import ./rules { row_above }
 import ./tree_rows { Looped }
 
@@ -23,12 +23,22 @@ pub fn of_trees<Node>(roots: [Node], children_of: fn(Node) -> Siblings<Node>) ->
   claim result.is_walk_of(roots, node => children_of(node).nodes())
 
   var entries = List<Entry<Node>>(), ahead = Pending.new(roots)
+  proof starts_at_roots(entries, ahead.in_order(), roots, node => children_of(node).nodes())
   while ahead.pop() is some((item, depth)) {
-    ahead.push(children_of(item), depth + 1)
+    invariant every run in ahead.runs { run.depth <= entries.size }  // So `depth + 1` fits.
+    invariant is_walking(entries, ahead.in_order(), roots, node => children_of(node).nodes())
+
+    spec before = at_depth(depth, [item]) + ahead.in_order()
+    spec earlier = entries
     entries.push(Entry { item, depth })
+    prove identical(entries[..entries.size - 1], earlier)
+    ahead.push(children_of(item), depth + 1)
+    proof walks_on(entries, before, ahead.in_order(), roots, node => children_of(node).nodes())
   }
 
-  Outline { entries }
+  outline = Outline { entries }
+  proof ends_as_walk(outline, roots, node => children_of(node).nodes())
+  outline
 }
 
 pub fn of_keyed_trees<Node, K: Key + Copy + Owned>(
@@ -43,19 +53,51 @@ pub fn of_keyed_trees<Node, K: Key + Copy + Owned>(
   }
 
   var entries = List<Entry<Node>>(), ahead = Pending.new(roots), path = Set<K>()
+  proof starts_at_roots(entries, ahead.in_order(), roots, node => children_of(node).nodes())
   while ahead.pop() is some((item, depth)) {
+    invariant every run in ahead.runs { run.depth <= entries.size }  // So `depth + 1` fits.
+    invariant is_walking(entries, ahead.in_order(), roots, node => children_of(node).nodes())
+    invariant hang_from(
+      last_way(entries),
+      ahead.in_order(),
+      roots,
+      node => children_of(node).nodes(),
+    )
+    invariant path.keys() == last_way(entries).map(key_of) and no_way_repeats(entries, key_of)
+
+    spec before = at_depth(depth, [item]) + ahead.in_order()
+    spec earlier = entries
+    entries.push(Entry { item, depth })
+    prove identical(entries[..entries.size - 1], earlier)
+    proof steps_down(entries, before, roots, node => children_of(node).nodes())
+    proof shows_loop(last_way(entries), roots, key_of, node => children_of(node).nodes())
+    prove last_way(entries).map(key_of) == path.keys()[..depth] + [key_of(item)]
     step_to(edit path, key_of(item), depth)
     ahead.push(children_of(item), depth + 1)
-    entries.push(Entry { item, depth })
+    proof walks_on(entries, before, ahead.in_order(), roots, node => children_of(node).nodes())
+    proof still_hang(entries, before, ahead.in_order(), roots, node => children_of(node).nodes())
   }
 
-  Outline { entries }
+  outline = Outline { entries }
+  proof ends_as_walk(outline, roots, node => children_of(node).nodes())
+  proof ends_with_no_loop(outline, key_of)
+  outline
 }
 
 // Turns the last node's path into the next one's. A path is its keys from the root down, and the
 // Set keeps them in that order so long as only the last is ever removed.
 fn step_to<K: Key + Copy + Owned>(edit path: Set<K>, take key: K, depth: Size) fails Looped<K> {
-  while path.size > depth { path.swap_remove(path.key_at(path.size - 1)) }
+  spec kept = min(depth, old path.size)
+  spec next = (old path).keys()[..kept] + [old key]
+  claim if succeeds { path.keys() == next and rules.are_unique(next) }
+  claim if fails Looped { keys } { ends_with_loop(next, keys) }
+
+  while path.size > depth {
+    invariant kept <= path.size <= old path.size and path.keys() == (old path).keys()[..path.size]
+
+    path.swap_remove(path.key_at(path.size - 1))
+  }
+
   if path.position(key) is some(ancestor) { fail Looped { keys: path.keys()[ancestor..].list() } }
   path.put(key)
 }
@@ -507,10 +549,21 @@ pub spec fn has_loop<Node, K: Equal>(
 
 // Whether the first node is a root, and each other is a child of the one before it.
 spec fn is_way_down<Node>(nodes: [Node], roots: [Node], children_of: fn(Node) -> [Node]) -> Bool {
-  every depth, node in nodes {
-    siblings = if depth == 0 { roots } else { children_of(nodes[depth - 1]) }
-    any sibling in siblings { identical(sibling, node) }
-  }
+  every depth, node in nodes { is_next_down(nodes, depth, node, roots, children_of) }
+}
+
+// Whether `node` could come after the first `depth` of these nodes.
+spec fn is_next_down<Node>(
+  nodes: [Node],
+  depth: Int,
+  node: Node,
+  roots: [Node],
+  children_of: fn(Node) -> [Node],
+) -> Bool {
+  require 0 <= depth <= nodes.size
+
+  siblings = if depth == 0 { roots } else { children_of(nodes[depth - 1]) }
+  any sibling in siblings { identical(sibling, node) }
 }
 
 spec fn ends_with_loop<K: Equal + Exact>(path: [K], keys: [K]) -> Bool {

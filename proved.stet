@@ -9,7 +9,7 @@ import ./path_text
 import ./repair_rules { is_plan_by_key, is_plan_by_path }
 import ./rules { are_unique }
 import ./tree_rows {
-  DepthRepair, Faulty, Member, Outline, Plan, Repair, Salvage, Separator, Unwritable,
+  DepthRepair, Faulty, Looped, Member, Outline, Plan, Repair, Salvage, Separator, Unwritable,
 }
 
 // The package's first promise is that trees with unique keys come back the same, in all three
@@ -143,6 +143,22 @@ pub fn any_trees_by(
   tree_rows.from_trees_by(roots, children_of)
 }
 
+pub fn any_keyed_trees(
+  roots: [Record],
+  key_of: fn(Record) -> Text,
+  children_of: fn(Record) -> [Record],
+) -> Outline<Record> fails Looped<Text> {
+  tree_rows.from_keyed_trees(roots, key_of, children_of)
+}
+
+pub fn any_keyed_trees_by(
+  roots: [Record],
+  key_of: fn(Record) -> Text,
+  children_of: fn(Record) -> List<read Record>,
+) -> Outline<Record> fails Looped<Text> {
+  tree_rows.from_keyed_trees_by(roots, key_of, children_of)
+}
+
 pub fn any_parent_rows(
   rows: [Record],
   key_of: fn(Record) -> Text,
@@ -208,6 +224,22 @@ pub fn make_any_path_rows(
 }
 
 // The calls that take keys again, for Int keys.
+
+pub fn any_int_keyed_trees(
+  roots: [Record],
+  key_of: fn(Record) -> Int,
+  children_of: fn(Record) -> [Record],
+) -> Outline<Record> fails Looped<Int> {
+  tree_rows.from_keyed_trees(roots, key_of, children_of)
+}
+
+pub fn any_int_keyed_trees_by(
+  roots: [Record],
+  key_of: fn(Record) -> Int,
+  children_of: fn(Record) -> List<read Record>,
+) -> Outline<Record> fails Looped<Int> {
+  tree_rows.from_keyed_trees_by(roots, key_of, children_of)
+}
 
 pub fn any_int_parent_rows(
   rows: [Record],

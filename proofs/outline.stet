@@ -169,41 +169,6 @@ proof fn adds_family<T: Exact>(front: [(Int?, T)], back: [(Int?, T)], newest: In
   claim every at in 0..newest { identical(family(at, all), family(at, front + back)) }
 }
 
-// Whether this would be the parent of an entry at `depth` that came at position `at`.
-spec fn is_parent_at<Item>(parent: Int?, entries: [Entry<Item>], at: Int, depth: Int) -> Bool {
-  at <= entries.size
-    and if parent is some(above) {
-      0 <= above < at
-        and entries[above].depth + 1 == depth
-        and every between in above + 1..at { entries[between].depth >= depth }
-    } else {
-      depth == 0
-    }
-}
-
-spec fn are_walked<Node>(walked: [(Int?, Node)], entries: [Entry<Node>]) -> Bool {
-  walked.size == entries.size and every at, entry in entries {
-    identical(walked[at].1, entry.item) and is_parent_at(walked[at].0, entries, at, entry.depth)
-  }
-}
-
-// `waiting` is in reading order, and `pending` is in the opposite one, with the deepest last.
-spec fn are_waiting<Node>(
-  waiting: [(Int?, Node)],
-  pending: [Entry<Node>],
-  entries: [Entry<Node>],
-) -> Bool {
-  waiting.size == pending.size
-    and (every at, pair in waiting {
-      entry = pending[pending.size - 1 - at]
-      identical(pair.1, entry.item) and is_parent_at(pair.0, entries, entries.size, entry.depth)
-    })
-    and every at, entry in pending {
-      entry.depth <= deepest_next(entries)
-        and every below in 0..at { pending[below].depth <= entry.depth }
-    }
-}
-
 // How far `to_trees` has got. `nodes` has a place for each entry that it has reached, which is none
 // until that's built. `open` has the positions of those that aren't, from a root down.
 spec data Progress<Node> { nodes: List<Node?>, open: List<Int> }

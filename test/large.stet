@@ -434,10 +434,11 @@ fn gathered(ids: [Int]) -> List<read Int> {
 fn walks_with_keys() {
   last = size - 1
   ids = List.filled_by(size, id => id)
-  var next: List<List<Int>> = ids.map(id => if id < last { [id + 1] } else { [] })
-  walk_both_ways("a chain", id => next[id], :listed(ids.map(id => (id, id))))
+  var next = Map<Int, List<Int>>()
+  for id in 0..last { next[id] = [id + 1] }
+  walk_both_ways("a chain", id => next.get(id) else [], :listed(ids.map(id => (id, id))))
   next[last] = [1]
-  walk_both_ways("one loop", id => next[id], :looped(ids[1..].list()))
+  walk_both_ways("one loop", id => next.get(id) else [], :looped(ids[1..].list()))
 
   // A walk that searched or copied the path for each node would take hours on this.
   half = size / 2
@@ -445,12 +446,12 @@ fn walks_with_keys() {
   next[screw] = []
   next[half - 1] = List.filled(half, screw)
   screws = ids.map(id => if id < half { (id, id) } else { (screw, half) })
-  walk_both_ways("many screws at the end of a chain", id => next[id], :listed(screws))
+  walk_both_ways("many screws at the end of a chain", id => next.get(id) else [], :listed(screws))
 
   // So would one that went through all the children of each node. It only reaches the first.
   walk_lists(
     "a loop in which each id has all the later ones as children",
-    id => if id < last { ids[id + 1..] } else { ids[..] },
+    id => if 0 <= id < ids.size - 1 { ids[id + 1..] } else { ids[..] },
     :looped(ids),
   )
 }
