@@ -41,6 +41,7 @@ A conversion is two calls. The first reads your own nodes or rows into an `Outli
 |-|-|
 | `from_trees(roots, children_of)` | Nodes that keep their children in a list |
 | `from_trees_by(roots, children_of)` | Other nodes, such as binary trees. Gather the children in a `List<read Node>` |
+| `from_keyed_trees(roots, key_of, children_of)`, `from_keyed_trees_by(…)` | The same two kinds of node, where one might contain itself |
 | `from_parent_rows(rows, key_of, parent_of)` | Rows in any order. A root's parent is `none` |
 | `from_depth_rows(rows, key_of, depth_of)` | Rows in outline order. A root's depth is 0 |
 | `from_unkeyed_depth_rows(rows, depth_of)` | The same, where rows may repeat, as a screw does in a parts list |
@@ -59,7 +60,31 @@ The second is a method of the Outline. Any pair works, so rows can go straight t
 
 - `build` and `make_row` may fail, which ends the call with their failure. If `build` is a closure, name the result's type, as in `threads: List<Comment> = …`.
 - An Outline's `entries` lists each `item` with its `depth`, parents first.
-- A tree has to be finite, since walking a loop goes on until memory runs out. If your nodes are ids that might form a loop, read them as parent rows.
+- `from_trees` and `from_trees_by` can't tell that two nodes are the same, so they follow a loop until memory runs out. If your nodes are ids that might form one, walk them with keys.
+
+## Nodes that might contain themselves
+`from_keyed_trees` and `from_keyed_trees_by` fail with `Looped { keys }` if a node has the key of one of its own ancestors. A key may repeat anywhere else, as a shared screw or assembly does. With no loop, they give just what a walk without keys does.
+
+```stet
+var parts = Map<Text, List<Text>>()
+parts["bike"] = ["frame", "wheel"]
+parts["wheel"] = ["hub"]
+parts["hub"] = ["wheel"]
+
+products: List<Text> = ["bike"]
+sheet = {
+  outline = tree_rows.from_keyed_trees(products, id => id, id => parts.get(id) else [])
+  outline.to_depth_rows((id, depth) => "{depth},{id}").join("\n")
+} catch tree_rows.Looped { keys } {
+  "These parts contain themselves: {keys.join(", ")}"
+}
+```
+
+`sheet` is then `These parts contain themselves: wheel, hub`.
+
+- The walk stops at the first such node in reading order, without asking for its children. `keys` goes from that ancestor down to the node's parent.
+- A failure can't hold a borrow, so these keys have to own their data. Use a Text, and not a Str.
+- Reading such ids as parent rows won't find the loop, since a loop through a later duplicate row is reported only as duplicates. The rows `bike`, `wheel` in `bike`, `hub` in `wheel` and `wheel` in `hub` only give "rows 1, 3 are duplicates", as harmless rows with a shared screw would.
 
 ## Faulty rows
 Each `from_…_rows` call fails with `Faulty { faults }` if anything is wrong. A fault names rows by their positions, from 0. `fault.rows()` lists them, and `"{fault}"` describes it.
@@ -122,6 +147,7 @@ These hold of the public calls, for every input, within the limits that follow.
 
 - **Trees come back the same.** A forest with unique keys is flattened and rebuilt without a failure, in all three forms, and the result equals it. So it is with paths as one text, unless a key can't be written with your separator.
 - **Walking trees.** The outline's roots are your roots, and the entries under each node are its children, in order. No outline skips a depth.
+- **Walking with keys.** That holds of a walk with keys that succeeds too, and it lists no node below another with the same key. If it fails, the loop is really there: some way down from a root goes through just those keys, one after another, and then meets the first again. So trees with no loop are never refused.
 - **Reading rows.** Each row is under the parent that its key, depth or path gives, and siblings follow row order. A `from_…_rows` call that succeeds has every row once, and keeps the order and the depths of depth rows. A salvage keeps, once each, the roots and descendants that are sound, and `left_out` is exactly the other rows.
 - **Faults.** Every orphan, duplicate, loop, empty path, and skipped or negative depth is reported. Each fault that's reported is real, is listed once and has all of its rows, and they're ordered by their first rows. A `from_…_rows` call fails just when there's a fault, so sound rows are never refused.
 - **Repairs.** Every row is there once, apart from those in `left_out`, which is exactly the empty paths and later duplicates. The rows' parents, the stand-ins and the order of siblings are as described above, and no stand-in is a leaf. The faults equal a salvage's. A row that a salvage keeps has the same parent, and siblings that are rows follow row order. If depth rows have no fault at all, they keep their order and their depths.
@@ -141,15 +167,16 @@ rules.stet defines what each form of rows means and what counts as a fault, and 
 - The proofs take it that a separator isn't empty. If you pass a plain Text, that's checked at your call, and an empty one panics. `Separator.of` avoids that.
 - A panic in your own functions isn't ruled out, and nor is running out of memory.
 - Hashing or comparing a key can exhaust the stack if the key is itself a deeply nested value, such as a whole subtree.
-- Walking trees isn't proved to end, since `children_of` could go on forever.
+- Walking trees isn't proved to end, since `children_of` could go on forever. Keys only stop a walk where one repeats, and not if they're always new.
 
 Apart from that check of the separator, no rule relies on a check at run time. Your build may still keep a few of the package's index checks, which are proved never to fail, and list them as places that can panic.
 
 ## What's only tested
 - When your functions are called: those that read a node or a row once for each, in order, `build` once for each item, with children first and siblings in order, and `make_row` once for each, in order, and not at all if there are duplicates or unwritable keys. The first failure of either ends the call, and is the one that you get.
+- That a walk with keys stops at the first loop in reading order, and doesn't ask for that node's children. Its answer and its calls of your functions are compared with a plain model, on small and generated parts lists (tests/loops.tests).
 - The whole answer for faulty rows, salvaged and repaired, in each form, is compared with a plain model, on all the small cases of several kinds and on generated ones, with Int keys and with text keys (tests/model.tests).
 - With the same rows, that a repair lists the salvaged rows in the salvage's own order, even those that aren't siblings, and lists sound rows just as a strict read does.
 - That reading texts gives the very same answer as reading their keys as lists, strictly, salvaged and repaired. What's proved is that both follow the same rules.
-- `fault.rows()`, and the texts that describe a fault and an `Unwritable`.
+- `fault.rows()`, and the texts that describe a fault, an `Unwritable` and a `Looped`.
 - Round trips with Int keys, on generated forests and very deep chains.
-- Work is close to linear. test/large.stet runs up to a million rows in deep, wide and faulty shapes of each form, and also text keys, paths of up to a million keys, paths as texts with short and very long separators, repairs, refusals to write rows, and reports that name a million rows. A round trip of a million rows took 0.1 to 0.5 s, or up to 1.2 s with paths and 2 s with paths as texts. Repairing one path of a million keys and writing it with depths took 0.2 s, or 0.3 s from one text. The size of path rows counts every key in every path, or every byte of their texts.
+- Work is close to linear. test/large.stet runs up to a million rows in deep, wide and faulty shapes of each form, and also text keys, paths of up to a million keys, paths as texts with short and very long separators, walks with keys, repairs, refusals to write rows, and reports that name a million rows. A round trip of a million rows took 0.1 to 0.5 s, or up to 1.2 s with paths and 2 s with paths as texts. Repairing one path of a million keys and writing it with depths took 0.2 s, or 0.3 s from one text. Walking a chain or a loop of a million ids with keys took 0.1 s. The size of path rows counts every key in every path, or every byte of their texts.

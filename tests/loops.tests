@@ -104,6 +104,23 @@ test "a loop's text names its keys" {
   expect "{Looped<Text> { keys: ["wheel", "hub"] }}" == "the trees loop through wheel, hub"
 }
 
+test "README.md's example names the parts that contain themselves" {
+  var parts = Map<Text, List<Text>>()
+  parts["bike"] = ["frame", "wheel"]
+  parts["wheel"] = ["hub"]
+  parts["hub"] = ["wheel"]
+
+  products: List<Text> = ["bike"]
+  sheet = {
+    outline = tree_rows.from_keyed_trees(products, id => id, id => parts.get(id) else [])
+    outline.to_depth_rows((id, depth) => "{depth},{id}").join("\n")
+  } catch tree_rows.Looped { keys } {
+    "These parts contain themselves: {keys.join(", ")}"
+  }
+
+  expect sheet == "These parts contain themselves: wheel, hub"
+}
+
 // A plain model of the walk, which recurses and searches the path. It returns the trees of `ids`,
 // or fails with the loop.
 fn model_trees(

@@ -66,6 +66,18 @@ test "every fault is reported at once, and the sound rows can be salvaged" {
       + "row 7 is its own parent"
 }
 
+test "a loop through a later duplicate is reported only as duplicates" {
+  rows: List<(Text, Text?)> = [
+    ("bike", none),
+    ("wheel", "bike"),
+    ("hub", "wheel"),
+    ("wheel", "hub"),
+  ]
+  expect tree_rows.from_parent_rows(rows, row => row.0, row => row.1) fails Faulty {
+    faults: [:duplicate([1, 3])],
+  }
+}
+
 test "a very deep tree comes back, and a very long loop is reported" {
   size = 200_000
   var rows = flatten(chain(size))
