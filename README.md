@@ -59,6 +59,7 @@ The second is a method of the Outline. Any pair works, so rows can go straight t
 | `to_text_path_rows(separator, key_of, make_row)` | An item and its path as one text |
 
 - `build` and `make_row` may fail, which ends the call with their failure. If `build` is a closure, name the result's type, as in `threads: List<Comment> = …`.
+- If `build` is a named function, or passes the children on to one, have that function `take` them, as `comment` does with `take replies: List<Comment>`. One that only borrows them copies every subtree that it stores. In a development build, such as `stet run`, a chain of 10,000 rows then takes 10 seconds, against under a millisecond with `take`, and `stet check` doesn't warn of it.
 - An Outline's `entries` lists each `item` with its `depth`, parents first.
 - `from_trees` and `from_trees_by` can't tell that two nodes are the same, so they follow a loop until memory runs out. If your nodes are ids that might form one, walk them with keys.
 
