@@ -141,6 +141,7 @@ crumbs = outline.to_text_path_rows(
 - A `Separator` is any text that isn't empty. If it comes from input, use `tree_rows.Separator.of(text)`, which is none for an empty one.
 - Reading ignores separators at either end, and counts several in a row as one, so a text with nothing else is an empty path. Spaces and case are kept, and count when keys are compared.
 - Separators are found from left to right, and don't overlap. With `::`, the keys of `a:::b` are `a` and `:b`.
+- Only a whole separator counts, so one that has been trimmed becomes part of a key, with no fault. With `" > "`, the cell `Home > Kitchen >` has the last key `Kitchen >`.
 - Writing fails with `Faulty` if siblings share a key. Otherwise it fails with `Unwritable { entries }` if any text would be read back as other keys, since nothing is escaped. That lists the positions of the keys that are empty or hold the separator, and of any parent's key that would run into it, as `a:` would before `::`. Choose another separator for those, or use `to_path_rows`, which takes any keys.
 
 ## What's proved

@@ -54,6 +54,12 @@ test "a strict read takes a separator of several characters, and tells cases apa
   expect drawn(outline, row => last_key(row, " > ")) == "Home[Kitchen[Pots and pans], kitchen]"
 }
 
+test "a separator that has lost a space is part of a key" {
+  rows = ["Home", "Home > > Pots", "Home > Kitchen >", "Home > Kitchen"]
+  outline = tree_rows.from_text_path_rows(rows, " > ", row => row)
+  expect drawn(outline, row => last_key(row, " > ")) == "Home[> Pots, Kitchen >, Kitchen]"
+}
+
 test "texts that only differ by their extra separators are one path" {
   rows = ["/usr/", "usr//bin", "/", "usr"]
   found = tree_rows.salvage_text_path_rows(rows, "/", row => row)
