@@ -1,7 +1,7 @@
 # Notes
 
 ## Open questions about the spec
-- What should be written for a key that its path's text can't hold? The ticket says that any hierarchy can be written, but with `/`, the key `a/b` would be read back as two keys, and an empty key as none. That breaks rule 1, and the ticket gives no way to escape a key. So just those hierarchies are refused, with the entries at fault. If they should be written, reading needs an escape too.
+None.
 
 ## Rules that must always hold
 1. A tree with unique keys comes back the same after it's flattened and rebuilt, in all three forms.
