@@ -29,9 +29,7 @@ pub fn of_trees<Node>(roots: [Node], children_of: fn(Node) -> Siblings<Node>) ->
     invariant is_walking(entries, ahead.in_order(), roots, node => children_of(node).nodes())
 
     spec before = at_depth(depth, [item]) + ahead.in_order()
-    spec earlier = entries
     entries.push(Entry { item, depth })
-    prove identical(entries[..entries.size - 1], earlier)
     ahead.push(children_of(item), depth + 1)
     proof walks_on(entries, before, ahead.in_order(), roots, node => children_of(node).nodes())
   }

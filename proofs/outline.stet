@@ -143,10 +143,6 @@ spec fn with_parent<T: Exact>(parent: Int?, values: [T]) -> [(Int?, T)] {
   values.map(value => (parent, value))
 }
 
-proof fn one_family<T: Exact>(parent: Int?, values: [T]) {
-  claim identical(family(parent, with_parent(parent, values)), values)
-}
-
 pub proof fn no_family<T: Exact>(parent: Int?, pairs: [(Int?, T)]) {
   claim if every pair in pairs { pair.0 != parent } { family(parent, pairs).is_empty() }
 }

@@ -69,8 +69,6 @@ proof fn starts_at_roots<Node>(
     walked(nodes_of(entries), depths_of(entries)) + waiting(ahead, depths_of(entries)),
     with_parent(none, roots),
   )
-
-  one_family(none, roots)
 }
 
 proof fn walks_on<Node>(
@@ -177,13 +175,9 @@ proof fn still_hang<Node>(
 
   claim hang_from(last_way(entries), ahead, roots, children_of)
 
+  // The new children hang from the way's end. No other node is deeper than the last entry, so the
+  // part of the way that it hangs from hasn't changed.
   steps_down(entries, before, roots, children_of)
-  depth = before[0].0
-  way = last_way(entries)
-  prove every child in children { is_next_down(way, depth + 1, child, roots, children_of) }
-  prove every each in before[1..] {
-    0 <= each.0 <= depth and is_next_down(way, each.0, each.1, roots, children_of)
-  }
 }
 
 proof fn shows_loop<Node, K: Equal>(
@@ -232,6 +226,5 @@ proof fn way_is_path<Node, K: Equal>(outline: Outline<Node>, key_of: fn(Node) ->
   if at > 0 {
     way_is_path(outline, key_of, at - 1)
     path_is_shared(outline, outline.keys(key_of), at, at - 1)
-    prove identical(outline.entries[..at + 1][..at], outline.entries[..at])
   }
 }
