@@ -175,7 +175,7 @@ Apart from that check of the separator, no rule relies on a check at run time. Y
 
 ## What's only tested
 - When your functions are called: those that read a node or a row once for each, in order, `build` once for each item, with children first and siblings in order, and `make_row` once for each, in order, and not at all if there are duplicates or unwritable keys. The first failure of either ends the call, and is the one that you get.
-- That a walk with keys stops at the first loop in reading order, and doesn't ask for that node's children. Its answer and its calls of your functions are compared with a plain model, on small and generated parts lists (tests/loops.tests).
+- That a walk with keys stops at the first loop in reading order, and doesn't ask for that node's children. Its answer and its calls of your functions are compared with a plain model, on small and generated parts lists (tests/keyed_walks.tests).
 - The whole answer for faulty rows, salvaged and repaired, in each form, is compared with a plain model, on all the small cases of several kinds and on generated ones, with Int keys and with text keys (tests/model.tests).
 - With the same rows, that a repair lists the salvaged rows in the salvage's own order, even those that aren't siblings, and lists sound rows just as a strict read does.
 - That reading texts gives the very same answer as reading their keys as lists, strictly, salvaged and repaired. What's proved is that both follow the same rules.

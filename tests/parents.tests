@@ -1,5 +1,5 @@
 import tree_rows { Faulty, Salvage }
-import ./samples { Tree, chain, forest, is_chain, tree, two_trees }
+import ./samples { Folder, Tree, chain, forest, is_chain, tree, two_trees }
 
 // A key, and its parent's.
 type Row = (Int, Int?)
@@ -86,8 +86,6 @@ test "a very deep tree comes back, and a very long loop is reported" {
   rows[0].1 = size - 1
   expect salvage(rows).faults is [:parent_loop(found)] and found.size == size
 }
-
-data Folder { name: Text, folders: List<Folder> = [] }
 
 test "keys and rows may borrow text from the trees" {
   roots = [Folder { name: "home", folders: [Folder { name: "ann" }] }]

@@ -1,7 +1,6 @@
-// Repairs of faulty rows. Trees are written as `a[b, c], d`, with children in brackets. `x*1` is a
-// stand-in with the key x, which row 1 is the first to need.
-import tree_rows { Faulty, Member, Repair }
-import ./samples { with_children }
+// Repairs of faulty rows. samples.tests says how their trees are drawn.
+import tree_rows { Faulty, Member }
+import ./samples { drawn, drawn_repair }
 
 // Rows with parent keys are written as `b:a`, or as `a:-` for a root.
 fn key_of(row: Str) -> Str { row.cut(':').0 }
@@ -15,26 +14,19 @@ fn path_of(row: Str) -> List<Str> {
   if row.is_empty() { [] } else { row.split('/').list() }
 }
 
+fn row_name(row: Str) -> Str { row.cut_last('/').1 else key_of(row) }
+
 fn name_of(member: Member<Str, Str>) -> Str {
   match member {
-    :row(row) => row.cut_last('/').1 else key_of(row)
+    :row(row) => row_name(row)
     :stand_in(key, _) => key
   }
-}
-
-fn drawn(repair: Repair<Str, Str>) -> Text {
-  trees: List<Text> = repair.outline().to_trees((member, children) => {
-    mark = if member is :stand_in(_, row) { "*{row}" } else { "" }
-    with_children("{name_of(member)}{mark}", children)
-  })
-
-  trees.join(", ")
 }
 
 test "each missing parent gets one stand-in, ordered by the first row that needs it" {
   rows = "a:- e:x b:- f:e g:x h:y".words().list()
   repair = tree_rows.repair_parent_rows(rows, key_of, parent_of)
-  expect drawn(repair) == "a, x*1[e[f], g], b, y*5[h]"
+  expect drawn_repair(repair, row => row_name(row)) == "a, x*1[e[f], g], b, y*5[h]"
   expect repair.faults == [:orphan(1), :orphan(4), :orphan(5)]
   expect repair.left_out == []
 
@@ -46,7 +38,7 @@ test "each missing parent gets one stand-in, ordered by the first row that needs
 test "a loop is cut at its earliest row" {
   rows = "d:b r:- b:c c:b s:s".words().list()
   repair = tree_rows.repair_parent_rows(rows, key_of, parent_of)
-  expect drawn(repair) == "r, b[d, c], s"
+  expect drawn_repair(repair, row => row_name(row)) == "r, b[d, c], s"
   expect repair.faults == [:parent_loop([2, 3]), :parent_loop([4])]
   expect repair.left_out == []
 }
@@ -54,20 +46,21 @@ test "a loop is cut at its earliest row" {
 test "a row that's left out causes no stand-in" {
   rows = "a:- b:a b:x c:b".words().list()
   repair = tree_rows.repair_parent_rows(rows, key_of, parent_of)
-  expect drawn(repair) == "a[b[c]]"
+  expect drawn_repair(repair, row => row_name(row)) == "a[b[c]]"
   expect repair.faults == [:duplicate([1, 2]), :orphan(2)]
   expect repair.left_out == [2]
 }
 
 test "a row that's left out doesn't give a stand-in its position" {
   rows = "a:- a:x b:- c:x".words().list()
-  expect drawn(tree_rows.repair_parent_rows(rows, key_of, parent_of)) == "a, b, x*3[c]"
+  repair = tree_rows.repair_parent_rows(rows, key_of, parent_of)
+  expect drawn_repair(repair, row => row_name(row)) == "a, b, x*3[c]"
 }
 
 test "each missing folder gets a stand-in, unless it has a row anywhere" {
   rows = ["src/ui/menu", "docs/intro", "src/main", "docs", "", "src/ui/bar", "src/main"]
   repair = tree_rows.repair_path_rows(rows, path_of)
-  expect drawn(repair) == "src*0[ui*0[menu, bar], main], docs[intro]"
+  expect drawn_repair(repair, row => row_name(row)) == "src*0[ui*0[menu, bar], main], docs[intro]"
   expect repair.faults
     == [:orphan(0), :orphan(2), :duplicate([2, 6]), :empty_path(4), :orphan(5), :orphan(6)]
   expect repair.left_out == [4, 6]
@@ -76,7 +69,7 @@ test "each missing folder gets a stand-in, unless it has a row anywhere" {
 test "stand-ins with different paths may share a key" {
   rows = ["a/x/f", "a/y/x/f"]
   repair = tree_rows.repair_path_rows(rows, path_of)
-  expect drawn(repair) == "a*0[x*0[f], y*1[x*1[f]]]"
+  expect drawn_repair(repair, row => row_name(row)) == "a*0[x*0[f], y*1[x*1[f]]]"
   expect repair.outline().to_path_rows(name_of, (_, path) => path.join("/"))
     == ["a", "a/x", "a/x/f", "a/y", "a/y/x", "a/y/x/f"]
   expect repair.outline().to_parent_rows(name_of, (_, parent) => parent) fails Faulty {
@@ -86,7 +79,8 @@ test "stand-ins with different paths may share a key" {
 
 test "a row that's no orphan needs the stand-ins above its parent, which keeps its own position" {
   rows = ["a/b/c", "z", "a/d", "a/b"]
-  expect drawn(tree_rows.repair_path_rows(rows, path_of)) == "a*0[d, b[c]], z"
+  repair = tree_rows.repair_path_rows(rows, path_of)
+  expect drawn_repair(repair, row => row_name(row)) == "a*0[d, b[c]], z"
 }
 
 test "every depth gets a place, and the depths are then those of the trees" {
@@ -114,8 +108,7 @@ test "the lowest depth is a root, which the highest can go under" {
 test "with depths, a later duplicate's children go to the first" {
   rows = [("a", 0), ("b", 1), ("c", 0), ("b", 1), ("d", 2), ("e", 1)]
   repair = tree_rows.repair_depth_rows(rows, row => row.0, row => row.1)
-  trees: List<Text> = repair.outline().to_trees((row, children) => with_children(row.0, children))
-  expect trees.join(", ") == "a[b[d]], c[e]"
+  expect drawn(repair.outline(), row => row.0) == "a[b[d]], c[e]"
   expect repair.faults == [:duplicate([1, 3])]
   expect repair.left_out == [3]
 }

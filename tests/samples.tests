@@ -1,4 +1,5 @@
-// Trees and keys that several test files use.
+// Trees, keys and drawings that several test files use.
+import tree_rows { Outline, Repair }
 
 pub data Tree { key: Int, children: List<Tree> = [] }
 
@@ -38,6 +39,10 @@ pub fn is_chain(roots: [Tree], size: Size) -> Bool {
   level.is_empty()
 }
 
+pub data Folder { name: Text, folders: List<Folder> = [] }
+
+pub fn folder(name: Str, take folders: List<Folder> = []) -> Folder { Folder { name, folders } }
+
 // Returns a different text for each number. The first few are easily taken for one another, or for
 // no key at all, and the rest only differ after a long start.
 pub fn text_key(number: Int) -> Text {
@@ -45,7 +50,20 @@ pub fn text_key(number: Int) -> Text {
   alike.get(number) else "{"long ".repeat(8)}{number}"
 }
 
-// Draws a tree as `a[b, c]`.
+// Draws trees as `a[b, c], d`, with children in brackets.
+pub fn drawn<Item>(outline: Outline<Item>, name_of: fn(Item) -> Text) -> Text {
+  trees: List<Text> = outline.to_trees((item, children) => with_children(name_of(item), children))
+  trees.join(", ")
+}
+
+// The same, for a repair. `x*1` is a stand-in with the key x, which row 1 is the first to need.
+pub fn drawn_repair<Row, K: Shown>(repair: Repair<Row, K>, name_of: fn(Row) -> Text) -> Text {
+  drawn(repair.outline(), member => match member {
+    :row(row) => name_of(row)
+    :stand_in(key, first_row) => "{key}*{first_row}"
+  })
+}
+
 pub fn with_children(name: Str, children: [Text]) -> Text {
   if children.is_empty() { name } else { "{name}[{children.join(", ")}]" }
 }

@@ -1,8 +1,6 @@
 // Round trips of trees whose keys are text.
 import tree_rows { Faulty, Outline }
-import ./samples { Tree, forest, text_key }
-
-data Folder { name: Text, folders: List<Folder> = [] }
+import ./samples { Folder, Tree, forest, text_key }
 
 fn as_folder(node: Tree) -> Folder {
   Folder { name: text_key(node.key), folders: node.children.map(as_folder) }

@@ -1,19 +1,10 @@
-// Paths that are held as one text. Trees are drawn as in repairs.tests.
-import tree_rows { Faulty, Member, Outline, Separator, Unwritable, path_keys }
-import ./samples { with_children }
+// Paths that are held as one text. samples.tests says how their trees are drawn.
+import tree_rows { Faulty, Member, Separator, Unwritable, path_keys }
+import ./samples { Folder, drawn, drawn_repair, folder }
 
 fn last_key(text: Str, separator: Separator) -> Text {
   path_keys(text, separator).last() else panic("a kept row has a key")
 }
-
-fn drawn<Item>(outline: Outline<Item>, name_of: fn(Item) -> Text) -> Text {
-  trees: List<Text> = outline.to_trees((item, children) => with_children(name_of(item), children))
-  trees.join(", ")
-}
-
-data Folder { name: Text, folders: List<Folder> }
-
-fn folder(name: Str, take folders: List<Folder> = []) -> Folder { Folder { name, folders } }
 
 fn written(roots: [Folder], separator: Separator) -> List<Text> {
   outline = tree_rows.from_trees(roots, each => each.folders)
@@ -73,12 +64,7 @@ test "texts that only differ by their extra separators are one path" {
 test "a repair gives each stand-in its own key alone" {
   rows = ["src/ui/menu", "README", "src/main"]
   repair = tree_rows.repair_text_path_rows(rows, "/", row => row)
-  trees = drawn(repair.outline(), member => match member {
-    :row(row) => last_key(row, "/")
-    :stand_in(key, row) => "{key}*{row}"
-  })
-
-  expect trees == "src*0[ui*0[menu], main], README"
+  expect drawn_repair(repair, row => last_key(row, "/")) == "src*0[ui*0[menu], main], README"
   expect repair.faults == [:orphan(0), :orphan(2)]
   expect repair.left_out == []
   expect repair.outline().to_text_path_rows("::", name_of, (_, text) => text)

@@ -1,6 +1,6 @@
 // Walks with keys, which refuse a node that's below another with its key.
 import tree_rows { Looped, Outline }
-import ./samples { forest, text_key, with_children }
+import ./samples { drawn, folder, forest, text_key, with_children }
 
 // The two ways of getting a node's children.
 type Way = listed | gathered
@@ -28,8 +28,8 @@ data Walked { answer: Text, keyed: List<Text>, opened: List<Text> }
 fn walk_ids(way: Way, roots: [Text], parts: [(Text, List<Text>)]) -> Walked {
   children = Map.of(parts, part => part)
   var keyed = List<Text>(), opened = List<Text>()
-  answer = drawn(
-    walk(
+  answer = {
+    outline = walk(
       way,
       roots,
       id => {
@@ -42,16 +42,12 @@ fn walk_ids(way: Way, roots: [Text], parts: [(Text, List<Text>)]) -> Walked {
         children.get(id) else []
       },
     )
-  ) catch Looped { keys } {
+    drawn(outline, id => id)
+  } catch Looped { keys } {
     "loop {keys.join(", ")}"
   }
 
   Walked { answer, keyed, opened }
-}
-
-fn drawn(outline: Outline<Text>) -> Text {
-  trees: List<Text> = outline.to_trees((id, children) => with_children(id, children))
-  trees.join(", ")
 }
 
 test "a part that contains itself is reported, and isn't asked for its children again" {
@@ -88,16 +84,14 @@ test "a loop only counts if a root leads to it" {
   expect walk_ids(way, [], parts) == Walked { answer: "", keyed: [], opened: [] }
 }
 
-data Part { name: Text, parts: List<Part> = [] }
-
 test "a tree that ends is still refused for an ancestor's key, but only by a walk with keys" {
-  roots = [Part { name: "a", parts: [Part { name: "b", parts: [Part { name: "a" }] }] }]
-  expect walk(each(Way.all), roots, part => part.name, part => part.parts) fails Looped {
+  roots = [folder("a", [folder("b", [folder("a")])])]
+  expect walk(each(Way.all), roots, node => node.name, node => node.folders) fails Looped {
     keys: ["a", "b"],
   }
 
-  outline = tree_rows.from_trees(roots, part => part.parts)
-  expect outline.to_depth_rows((part, depth) => "{depth} {part.name}") == ["0 a", "1 b", "2 a"]
+  outline = tree_rows.from_trees(roots, node => node.folders)
+  expect outline.to_depth_rows((node, depth) => "{depth} {node.name}") == ["0 a", "1 b", "2 a"]
 }
 
 test "a loop's text names its keys" {
