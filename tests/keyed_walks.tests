@@ -1,6 +1,6 @@
 // Walks with keys, which refuse a node that's below another with its key.
 import tree_rows { Looped, Outline }
-import ./samples { drawn, folder, forest, text_key, with_children }
+import ./samples { Folder, drawn, folder, forest, gathered, text_key, with_children }
 
 // The two ways of getting a node's children.
 type Way = listed | gathered
@@ -13,11 +13,7 @@ fn walk<Node, K: Key + Copy + Owned>(
 ) -> Outline<Node> fails Looped<K> {
   match way {
     :listed => tree_rows.from_keyed_trees(roots, key_of, children_of)
-    :gathered => tree_rows.from_keyed_trees_by(roots, key_of, node => {
-      var children = List<read Node>()
-      for child in children_of(node) { children.push(child) }
-      children
-    })
+    :gathered => tree_rows.from_keyed_trees_by(roots, key_of, node => gathered(children_of(node)))
   }
 }
 
@@ -93,6 +89,19 @@ test "a tree that ends is still refused for an ancestor's key, but only by a wal
   outline = tree_rows.from_trees(roots, node => node.folders)
   expect outline.to_depth_rows((node, depth) => "{depth} {node.name}") == ["0 a", "1 b", "2 a"]
 }
+
+test "it's the keys that may not repeat, though the ids differ" {
+  way = each(Way.all)
+  nested = [folder("bike", [folder("hub.1", [folder("axle"), folder("hub.2")])])]
+  expect walk(way, nested, before_dot, node => node.folders) fails Looped { keys: ["hub"] }
+
+  beside = [folder("bike", [folder("hub.1", [folder("axle")]), folder("hub.2")])]
+  outline = walk(way, beside, before_dot, node => node.folders)
+  expect outline.to_depth_rows((node, depth) => "{depth} {node.name}")
+    == ["0 bike", "1 hub.1", "2 axle", "1 hub.2"]
+}
+
+fn before_dot(node: Folder) -> Text { node.name.cut('.').0 }
 
 test "a loop's text names its keys" {
   expect "{Looped<Text> { keys: ["wheel", "hub"] }}" == "the trees loop through wheel, hub"

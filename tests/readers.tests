@@ -1,7 +1,7 @@
 // When the package calls the functions that read a node or a row. The claims can't tell, since they
 // only cover functions that give the same answer every time.
 import tree_rows
-import ./samples { Tree, forest }
+import ./samples { Tree, folder, forest, gathered }
 
 fn parents_first(nodes: [Tree]) -> List<Int> {
   nodes.flat_map(node => [node.key] + parents_first(node.children))
@@ -16,6 +16,18 @@ test "each node is asked for its children once, in reading order" (picks: List<u
   })
 
   expect asked == parents_first(roots)
+}
+
+test "so is each node whose children are gathered" {
+  roots = [folder("a", [folder("b", [folder("c")]), folder("d")]), folder("e")]
+  var asked = List<Text>()
+  outline = tree_rows.from_trees_by(roots, node => {
+    asked.push(node.name)
+    gathered(node.folders)
+  })
+
+  expect outline.to_depth_rows((_, depth) => depth) == [0, 1, 2, 1, 0]
+  expect asked == ["a", "b", "c", "d", "e"]
 }
 
 // Notes that `item` was read, and returns how many were read before it.

@@ -43,6 +43,13 @@ pub data Folder { name: Text, folders: List<Folder> = [] }
 
 pub fn folder(name: Str, take folders: List<Folder> = []) -> Folder { Folder { name, folders } }
 
+// Borrows each node, as from_trees_by wants them.
+pub fn gathered<Node>(nodes: [Node]) -> List<read Node> {
+  var borrowed = List<read Node>()
+  for node in nodes { borrowed.push(node) }
+  borrowed
+}
+
 // Returns a different text for each number. The first few are easily taken for one another, or for
 // no key at all, and the rest only differ after a long start.
 pub fn text_key(number: Int) -> Text {
