@@ -26,6 +26,11 @@ fn rows_by(parent_of: fn(Int) -> Int?) -> List<Row> {
   List.filled_by(size, key => Row { key, parent: parent_of(key) })
 }
 
+// Each row is the parent of the next.
+fn chain(row_count: Size) -> List<Row> {
+  List.filled_by(row_count, key => Row { key, parent: if key > 0 { key - 1 } else { none } })
+}
+
 fn read_rows(rows: [Row]) -> Outline<Row> {
   tree_rows.from_parent_rows(rows, row => row.key, row => row.parent)
 }
@@ -108,8 +113,7 @@ fn repeated_depth_keys() {
 
 fn long_paths() {
   // These have 8 and 10 million keys in their paths.
-  chain = List.filled_by(4000, key => Row { key, parent: if key > 0 { key - 1 } else { none } })
-  round_trips("a chain of long paths", chain, with_paths: true)
+  round_trips("a chain of long paths", chain(4000), with_paths: true)
   broom = List.filled_by(100_000, key => Row {
     key,
     parent: if key > 0 { min(key - 1, 99) } else { none },
@@ -177,17 +181,26 @@ fn repaired_depths(name: Str, row_at: fn(Int) -> (Int, Int), expected: Repaired)
   })
 }
 
+// Checks the repair of one row, whose path has `key_at` of each depth.
+fn check_long_path<Item, K: Equal>(repair: Repair<Item, K>, key_at: fn(Int) -> K) {
+  are_right = repair.outline().to_depth_rows((member, depth) => match member {
+    :stand_in(key, row) => key == key_at(depth) and row == 0 and depth < size - 1
+    :row(_) => depth == size - 1
+  })
+
+  check(are_right == List.filled(size, true), "a chain of stand-ins")
+  check(repair.faults == [:orphan(0)] and repair.left_out.is_empty(), "one orphan")
+}
+
 fn one_long_path() {
   paths = [List.filled_by(size, at => at)]
   timed("repairing a path of a million keys", () => {
-    repair = tree_rows.repair_path_rows(paths, path => path)
-    are_right = repair.outline().to_depth_rows((member, depth) => match member {
-      :stand_in(key, row) => key == depth and row == 0 and depth < size - 1
-      :row(_) => depth == size - 1
-    })
+    check_long_path(tree_rows.repair_path_rows(paths, path => path), depth => depth)
+  })
 
-    check(are_right == List.filled(size, true), "a chain of stand-ins")
-    check(repair.faults == [:orphan(0)] and repair.left_out.is_empty(), "one orphan")
+  texts = [List.filled_by(size, at => "{at}").join("/")]
+  timed("repairing a text of a million keys", () => {
+    check_long_path(tree_rows.repair_text_path_rows(texts, "/", text => text), depth => "{depth}")
   })
 }
 
@@ -338,20 +351,6 @@ fn text_round_trip(name: Str, rows: [Row], separator: Separator) {
   })
 }
 
-fn one_long_text() {
-  texts = [List.filled_by(size, at => "{at}").join("/")]
-  timed("repairing a text of a million keys", () => {
-    repair = tree_rows.repair_text_path_rows(texts, "/", text => text)
-    are_right = repair.outline().to_depth_rows((member, depth) => match member {
-      :stand_in(key, row) => key == "{depth}" and row == 0 and depth < size - 1
-      :row(_) => depth == size - 1
-    })
-
-    check(are_right == List.filled(size, true), "a chain of stand-ins")
-    check(repair.faults == [:orphan(0)] and repair.left_out.is_empty(), "one orphan")
-  })
-}
-
 // Returns the entries that are refused, when these keys are written as one chain.
 fn unwritable(keys: [Text], separator: Separator) -> List<Size> {
   depths = List.filled_by(keys.size, at => at)
@@ -369,9 +368,7 @@ fn unwritable(keys: [Text], separator: Separator) -> List<Size> {
 
 fn text_paths(shuffled: [Row]) {
   text_round_trip("a random tree", shuffled, " > ")
-  chain = List.filled_by(4000, key => Row { key, parent: if key > 0 { key - 1 } else { none } })
-  text_round_trip("a chain of long paths", chain, "/")
-  one_long_text()
+  text_round_trip("a chain of long paths", chain(4000), "/")
 
   // A search that compared the whole separator at each place would take hours on these.
   long: Separator = "{"a".repeat(size)}b"
@@ -465,7 +462,7 @@ fn main() {
   round_trips("only roots", rows_by(_ => none), with_paths: true)
 
   // This chain's paths would hold 500 billion keys.
-  round_trips("a chain", rows_by(key => if key > 0 { key - 1 } else { none }), with_paths: false)
+  round_trips("a chain", chain(size), with_paths: false)
 
   faulty("one loop", rows_by(key => (key + 1) % size), 1, size)
   faulty("a chain under a loop", rows_by(key => max(key - 1, 0)), 1, size)
