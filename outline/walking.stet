@@ -6,19 +6,19 @@ pub fn of_trees<Node>(roots: [Node], children_of: fn(Node) -> Siblings<Node>) ->
   claim result.is_walk_of(roots, node => children_of(node).nodes())
 
   var entries = List<Entry<Node>>(), ahead = Pending.new(roots)
-  proof starts_at_roots(entries, ahead.in_order(), roots, node => children_of(node).nodes())
+  proof starts_at_roots(entries, ahead.in_order(), roots, children_of)
   while ahead.pop() is some((item, depth)) {
     invariant every run in ahead.runs { run.depth <= entries.size }  // So `depth + 1` fits.
-    invariant is_walking(entries, ahead.in_order(), roots, node => children_of(node).nodes())
+    invariant is_walking(entries, ahead.in_order(), roots, children_of)
 
     spec before = at_depth(depth, [item]) + ahead.in_order()
     entries.push(Entry { item, depth })
     ahead.push(children_of(item), depth + 1)
-    proof walks_on(entries, before, ahead.in_order(), roots, node => children_of(node).nodes())
+    proof walks_on(entries, before, ahead.in_order(), roots, children_of)
   }
 
   outline = Outline { entries }
-  proof ends_as_walk(outline, roots, node => children_of(node).nodes())
+  proof ends_as_walk(outline, roots, children_of)
   outline
 }
 
@@ -34,33 +34,24 @@ pub fn of_keyed_trees<Node, K: Key + Copy + Owned>(
   }
 
   var entries = List<Entry<Node>>(), ahead = Pending.new(roots), path = Set<K>()
-  proof starts_at_roots(entries, ahead.in_order(), roots, node => children_of(node).nodes())
+  proof starts_at_roots(entries, ahead.in_order(), roots, children_of)
   while ahead.pop() is some((item, depth)) {
     invariant every run in ahead.runs { run.depth <= entries.size }  // So `depth + 1` fits.
-    invariant is_walking(entries, ahead.in_order(), roots, node => children_of(node).nodes())
-    invariant hang_from(
-      last_way(entries),
-      ahead.in_order(),
-      roots,
-      node => children_of(node).nodes(),
-    )
-    invariant path.keys() == last_way(entries).map(key_of) and no_way_repeats(entries, key_of)
+    invariant is_walking(entries, ahead.in_order(), roots, children_of)
+    invariant is_on_way(path.keys(), entries, ahead.in_order(), roots, key_of, children_of)
 
     spec before = at_depth(depth, [item]) + ahead.in_order()
     spec earlier = entries
     entries.push(Entry { item, depth })
-    prove identical(entries[..entries.size - 1], earlier)
-    proof steps_down(entries, before, roots, node => children_of(node).nodes())
-    proof shows_loop(last_way(entries), roots, key_of, node => children_of(node).nodes())
-    prove last_way(entries).map(key_of) == path.keys()[..depth] + [key_of(item)]
+    proof shows_loop(earlier, entries, before, roots, key_of, children_of)
     step_to(edit path, key_of(item), depth)
     ahead.push(children_of(item), depth + 1)
-    proof walks_on(entries, before, ahead.in_order(), roots, node => children_of(node).nodes())
-    proof still_hang(entries, before, ahead.in_order(), roots, node => children_of(node).nodes())
+    proof walks_on(entries, before, ahead.in_order(), roots, children_of)
+    proof still_hang(entries, before, ahead.in_order(), roots, children_of)
   }
 
   outline = Outline { entries }
-  proof ends_as_walk(outline, roots, node => children_of(node).nodes())
+  proof ends_as_walk(outline, roots, children_of)
   proof ends_with_no_loop(outline, key_of)
   outline
 }

@@ -8,13 +8,15 @@ spec fn is_walking<Node>(
   entries: [Entry<Node>],
   ahead: [(Int, Node)],
   roots: [Node],
-  children_of: fn(Node) -> [Node],
+  children_of: fn(Node) -> Siblings<Node>,
 ) -> Bool {
   found = walked(nodes_of(entries), depths_of(entries)) + waiting(ahead, depths_of(entries))
   skips_no_depth(entries)
     and can_follow(ahead, entries)
     and identical(family(none, found), roots)
-    and every at, entry in entries { identical(family(at, found), children_of(entry.item)) }
+    and every at, entry in entries {
+      identical(family(at, found), children_of(entry.item).nodes())
+    }
 }
 
 // Whether the deepest nodes are first, and none of them would skip a depth.
@@ -60,7 +62,7 @@ proof fn starts_at_roots<Node>(
   entries: [Entry<Node>],
   ahead: [(Int, Node)],
   roots: [Node],
-  children_of: fn(Node) -> [Node],
+  children_of: fn(Node) -> Siblings<Node>,
 ) {
   require entries.is_empty(), identical(ahead, at_depth(0, roots))
   claim is_walking(entries, ahead, roots, children_of)
@@ -76,10 +78,10 @@ proof fn walks_on<Node>(
   before: [(Int, Node)],
   ahead: [(Int, Node)],
   roots: [Node],
-  children_of: fn(Node) -> [Node],
+  children_of: fn(Node) -> Siblings<Node>,
 ) {
   spec earlier = entries[..entries.size - 1]
-  spec children = children_of(before[0].1)
+  spec children = children_of(before[0].1).nodes()
 
   require has_taken_first(entries, before), is_walking(earlier, before, roots, children_of)
   require identical(ahead, at_depth(before[0].0 + 1, children) + before[1..])
@@ -100,10 +102,10 @@ proof fn walks_on<Node>(
 proof fn ends_as_walk<Node>(
   outline: Outline<Node>,
   roots: [Node],
-  children_of: fn(Node) -> [Node],
+  children_of: fn(Node) -> Siblings<Node>,
 ) {
   require is_walking(outline.entries, [], roots, children_of)
-  claim outline.is_walk_of(roots, children_of)
+  claim outline.is_walk_of(roots, node => children_of(node).nodes())
 
   prove identical(
     walked(nodes_of(outline.entries), depths_of(outline.entries))
@@ -129,11 +131,26 @@ spec fn hang_from<Node>(
   way: [Node],
   ahead: [(Int, Node)],
   roots: [Node],
-  children_of: fn(Node) -> [Node],
+  children_of: fn(Node) -> Siblings<Node>,
 ) -> Bool {
-  is_way_down(way, roots, children_of) and every each in ahead {
-    0 <= each.0 <= way.size and is_next_down(way, each.0, each.1, roots, children_of)
+  is_way_down(way, roots, node => children_of(node).nodes()) and every each in ahead {
+    0 <= each.0 <= way.size
+      and is_next_down(way, each.0, each.1, roots, node => children_of(node).nodes())
   }
+}
+
+// Whether `path` has the keys of the last way down, and no way so far has repeated one.
+spec fn is_on_way<Node, K: Equal>(
+  path: [K],
+  entries: [Entry<Node>],
+  ahead: [(Int, Node)],
+  roots: [Node],
+  key_of: fn(Node) -> K,
+  children_of: fn(Node) -> Siblings<Node>,
+) -> Bool {
+  hang_from(last_way(entries), ahead, roots, children_of)
+    and path == last_way(entries).map(key_of)
+    and no_way_repeats(entries, key_of)
 }
 
 spec fn no_way_repeats<Node, K: Equal>(entries: [Entry<Node>], key_of: fn(Node) -> K) -> Bool {
@@ -148,7 +165,7 @@ proof fn steps_down<Node>(
   entries: [Entry<Node>],
   before: [(Int, Node)],
   roots: [Node],
-  children_of: fn(Node) -> [Node],
+  children_of: fn(Node) -> Siblings<Node>,
 ) {
   spec way = last_way(entries[..entries.size - 1])
 
@@ -156,7 +173,7 @@ proof fn steps_down<Node>(
 
   claim 0 <= before[0].0 <= way.size
     and identical(last_way(entries), way[..before[0].0] + [before[0].1])
-  claim is_way_down(last_way(entries), roots, children_of)
+  claim is_way_down(last_way(entries), roots, node => children_of(node).nodes())
 }
 
 proof fn still_hang<Node>(
@@ -164,10 +181,10 @@ proof fn still_hang<Node>(
   before: [(Int, Node)],
   ahead: [(Int, Node)],
   roots: [Node],
-  children_of: fn(Node) -> [Node],
+  children_of: fn(Node) -> Siblings<Node>,
 ) {
   spec earlier = entries[..entries.size - 1]
-  spec children = children_of(before[0].1)
+  spec children = children_of(before[0].1).nodes()
 
   require has_taken_first(entries, before), can_follow(before, earlier)
   require hang_from(last_way(earlier), before, roots, children_of)
@@ -180,16 +197,31 @@ proof fn still_hang<Node>(
   steps_down(entries, before, roots, children_of)
 }
 
+// The newest entry's way is a real one, so any loop that ends it is really in the trees.
 proof fn shows_loop<Node, K: Equal>(
-  way: [Node],
+  earlier: [Entry<Node>],
+  entries: [Entry<Node>],
+  before: [(Int, Node)],
   roots: [Node],
   key_of: fn(Node) -> K,
-  children_of: fn(Node) -> [Node],
+  children_of: fn(Node) -> Siblings<Node>,
 ) {
-  require is_way_down(way, roots, children_of), way.size <= 1 << 48
+  require has_taken_first(entries, before), identical(entries[..entries.size - 1], earlier)
+  require hang_from(last_way(earlier), before, roots, children_of)
+
+  // has_loop asks for the way as a List, which holds up to 2^48 items, while a proof's own lists
+  // have no limit. This rules out no walk, since its entries are in a List too.
+  require entries.size <= 1 << 48
+
+  spec path = last_way(entries).map(key_of)
+  claim path == last_way(earlier).map(key_of)[..before[0].0] + [key_of(before[0].1)]
   claim every keys: List<K> {
-    if ends_with_loop(way.map(key_of), keys) { has_loop(roots, key_of, children_of, keys) }
+    if ends_with_loop(path, keys) {
+      has_loop(roots, key_of, node => children_of(node).nodes(), keys)
+    }
   }
+
+  steps_down(entries, before, roots, children_of)
 }
 
 proof fn ends_with_no_loop<Node, K: Equal>(outline: Outline<Node>, key_of: fn(Node) -> K) {
