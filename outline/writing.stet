@@ -68,25 +68,13 @@ pub fn Outline.to_path_rows<Item, K: Key + Copy, Row, E>(
   keys = @entries.map(entry => key_of(entry.item))
   @refuse_duplicate_siblings(keys)
 
-  var rows = List<Row>(), path = List<K>()
-  for at, entry in @entries {
-    invariant rows.size == at and every earlier in 0..at {
-      make_row(@entries[earlier].item, @path_to(keys, earlier)) returns row
-        and identical(rows[earlier], row)
-    }
+  var path = List<K>()
+  List.filled_by(keys.size, at => {
+    invariant path == @path_before(keys, at)
 
-    invariant path == if at == 0 { [] } else { @path_to(keys, at - 1) }
-
-    path.truncate(entry.depth)
-    path.push(keys[at])
-    prove path == @path_to(keys, at) by {
-      if at > 0 { path_is_shared(self, keys, at, at - 1) }
-    }
-
-    rows.push(make_row(entry.item, path))
-  }
-
-  rows
+    @step_path(edit path, keys, at)
+    make_row(@entries[at].item, path)
+  })
 }
 
 // Like to_path_rows, but each path is one text, with the separator between its keys. If no siblings
@@ -124,23 +112,30 @@ pub fn Outline.to_text_path_rows<Item, Row, E>(
 
   var rows = List<Row>(), path = List<Text>()
   for at, entry in @entries {
+    invariant path == @path_before(keys, at)
     invariant rows.size == at and every earlier in 0..at {
       make_row(@entries[earlier].item, @text_to(keys, earlier, separator)) returns row
         and identical(rows[earlier], row)
     }
 
-    invariant path == if at == 0 { [] } else { @path_to(keys, at - 1) }
-
-    path.truncate(entry.depth)
-    path.push(keys[at])
-    prove path == @path_to(keys, at) by {
-      if at > 0 { path_is_shared(self, keys, at, at - 1) }
-    }
-
+    @step_path(edit path, keys, at)
     rows.push(make_row(entry.item, path_text.of_keys(path, separator)))
   }
 
   rows
+}
+
+// Turns the path of the entry before `at` into that entry's own. Its callers loop for themselves,
+// since a helper that lent each path to their closure couldn't return rows that hold borrows.
+fn Outline.step_path<Item, K: Key + Copy>(self, edit path: List<K>, keys: [K], at: Size) {
+  from keys
+  require keys.size == @entries.size and at < keys.size
+  claim if old path == @path_before(keys, at) { path == @path_to(keys, at) } by {
+    if at > 0 { path_is_shared(self, keys, at, at - 1) }
+  }
+
+  path.truncate(@entries[at].depth)
+  path.push(keys[at])
 }
 
 fn Outline.refuse_duplicate_siblings<Item, K: Key + Copy>(self, keys: [K]) fails Faulty {
@@ -207,6 +202,12 @@ pub spec fn Outline.parent_key<Item, K: Exact>(self, keys: [K], at: Int) -> K? {
   require 0 <= at < @entries.size and keys.size == @entries.size
 
   if @parent_of(at) is some(parent) { keys[parent] } else { none }
+}
+
+spec fn Outline.path_before<Item, K: Exact>(self, keys: [K], at: Int) -> [K] {
+  require 0 <= at <= @entries.size and keys.size == @entries.size
+
+  if at == 0 { [] } else { @path_to(keys, at - 1) }
 }
 
 // An entry's path, with the separator between its keys.
