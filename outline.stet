@@ -19,15 +19,12 @@ pub data Entry<Item> { item: read Item, depth: Size }
 // Each entry is followed by its descendants, and then by its next sibling. An Outline borrows its
 // items from the trees or rows that it was made from.
 pub type Outline<Item> { pub readonly entries: List<Entry<Item>> }
-  claim skips_no_depth(@entries)
+  claim skips_no_depth(@entries, entry => entry.depth)
 
 pub fn of_places<Row>(rows: [Row], places: [Place]) -> Outline<Row> {
   from rows
   proved require every place in places { place.row < rows.size }
-  proved require every at, place in places {
-    place.depth <= if at == 0 { 0 } else { places[at - 1].depth + 1 }
-  }
-
+  proved require skips_no_depth(places, place => place.depth)
   claim result.lists(rows, places)
 
   var entries = List<Entry<Row>>()
@@ -40,10 +37,10 @@ pub fn of_places<Row>(rows: [Row], places: [Place]) -> Outline<Row> {
 
 // The claims are written in these terms. Each part adds those that are only about its own job.
 
-// Whether it starts at a root, and goes down by at most one level at a time.
-spec fn skips_no_depth<Item>(entries: [Entry<Item>]) -> Bool {
-  every at, entry in entries {
-    entry.depth <= if at == 0 { 0 } else { entries[at - 1].depth + 1 }
+// Whether the items start at a root, and go down by at most one level at a time.
+pub spec fn skips_no_depth<T>(items: [T], depth_of: fn(T) -> Size) -> Bool {
+  every at, item in items {
+    depth_of(item) <= if at == 0 { 0 } else { depth_of(items[at - 1]) + 1 }
   }
 }
 
@@ -78,6 +75,23 @@ pub spec fn Outline.follows<Row>(self, rows: [Row], links: [Link]) -> Bool {
       and arrange.is_reading_order(places, links)
       and every row in 0..rows.size { arrange.is_placed(places, row) }
   }
+}
+
+// Whether it has the roots and all their descendants, each once, under the parent that `links`
+// gives it and with siblings in row order, and `left_out` has just the other rows, in order.
+internal spec fn Outline.follows_apart_from<Row>(
+  self,
+  left_out: [Size],
+  rows: [Row],
+  links: [Link],
+) -> Bool {
+  arrange.is_ascending(left_out)
+    and (every row in left_out { row < rows.size })
+    and any places: List<Place> {
+      @lists(rows, places)
+        and arrange.is_reading_order(places, links)
+        and every row in 0..rows.size { left_out.has(row) != arrange.is_placed(places, row) }
+    }
 }
 
 pub spec fn Outline.keys<Item, K>(self, key_of: fn(Item) -> K) -> [K] {

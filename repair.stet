@@ -22,10 +22,8 @@ pub type Repair<Row, K> {
   // The positions of the empty paths, and of the duplicates other than the first, in order.
   pub left_out: List<Size>,
 }
-  claim every at, place in @places {
-    place.row < @members.size and place.depth <= if at == 0 { 0 } else { @places[at - 1].depth + 1 }
-  }
-
+  claim every place in @places { place.row < @members.size }
+  claim outline.skips_no_depth(@places, place => place.depth)
   claim every at, place in @places {
     if @members.get(place.row) is some(:stand_in(_, _)) {
       at + 1 < @places.size and @places[at + 1].depth > place.depth
@@ -140,14 +138,7 @@ spec fn position_of<K>(slot: Slot<K>) -> Size {
   }
 }
 
-// Whether the outline has each row once, under the parent that `links` gives it and with siblings
-// in row order, apart from those in `left_out`, which is in order.
+// Whether its outline follows the links, and `left_out` has just the rows that it lacks.
 pub spec fn DepthRepair.follows<Row>(self, rows: [Row], links: [Link]) -> Bool {
-  arrange.is_ascending(@left_out)
-    and (every row in @left_out { row < rows.size })
-    and any places: List<Place> {
-      @repaired.lists(rows, places)
-        and arrange.is_reading_order(places, links)
-        and every row in 0..rows.size { @left_out.has(row) != arrange.is_placed(places, row) }
-    }
+  @repaired.follows_apart_from(@left_out, rows, links)
 }

@@ -1,6 +1,6 @@
 // Sorts linked rows into those that make trees and those that don't.
 
-import ./arrange { Link, Place }
+import ./arrange { Link }
 import ./faults { Fault, Faulty }
 import ./linking { Linked }
 import ./outline { Outline }
@@ -62,14 +62,7 @@ pub spec fn Salvage.is_accounted_for(self, row_count: Int) -> Bool {
     and (@left_out.is_empty() or not @faults.is_empty())
 }
 
-// Whether `sound` has the roots and all their descendants, each once, under the parent that `links`
-// gives it and with siblings in row order, and `left_out` has just the other rows, in order.
+// Whether `sound` follows the links, and `left_out` has just the rows that it lacks.
 pub spec fn Salvage.follows<Row>(self, rows: [Row], links: [Link]) -> Bool {
-  arrange.is_ascending(@left_out)
-    and (every row in @left_out { row < rows.size })
-    and any places: List<Place> {
-      @sound.lists(rows, places)
-        and arrange.is_reading_order(places, links)
-        and every row in 0..rows.size { @left_out.has(row) != arrange.is_placed(places, row) }
-    }
+  @sound.follows_apart_from(@left_out, rows, links)
 }

@@ -50,10 +50,7 @@ Looped<K: Owned + Shown> is Shown {
 
 // Reads trees whose nodes keep their children in a list.
 pub fn from_trees<Node>(roots: [Node], children_of: fn(Node) -> [Node]) -> Outline<Node> {
-  claim identical(result.under(none, result.items()), roots)
-  claim every at, entry in result.entries {
-    identical(result.under(at, result.items()), children_of(entry.item))
-  }
+  claim result.is_walk_of(roots, node => children_of(node))
 
   outline.of_trees(roots, node => :listed(children_of(node)))
 }
@@ -64,10 +61,7 @@ pub fn from_trees_by<Node>(
   roots: [Node],
   children_of: fn(Node) -> List<read Node>,
 ) -> Outline<Node> {
-  claim identical(result.under(none, result.items()), roots)
-  claim every at, entry in result.entries {
-    identical(result.under(at, result.items()), children_of(entry.item))
-  }
+  claim result.is_walk_of(roots, node => children_of(node))
 
   outline.of_trees(roots, node => :gathered(children_of(node)))
 }

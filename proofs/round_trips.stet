@@ -2,16 +2,10 @@
 
 part of proved
 
-spec fn is_outline_of(outline: Outline<Tree>, roots: [Tree]) -> Bool {
-  outline.under(none, outline.items()) == roots and every at, entry in outline.entries {
-    outline.under(at, outline.items()) == entry.item.children
-  }
-}
-
 spec fn keys_in(outline: Outline<Tree>) -> [Text] { outline.entries.map(entry => entry.item.key) }
 
 proof fn has_all_keys(outline: Outline<Tree>, roots: [Tree]) {
-  require is_outline_of(outline, roots)
+  require outline.is_walk_of(roots, tree => tree.children)
   claim keys_in(outline) == all_keys(roots)
 
   prove every at, entry in outline.entries {
@@ -35,7 +29,7 @@ proof fn has_keys_between(
   spec entries = outline.entries
   spec pairs = outline.with_parents(outline.items())
 
-  require is_outline_of(outline, roots), 0 <= first <= end <= entries.size
+  require outline.is_walk_of(roots, tree => tree.children), 0 <= first <= end <= entries.size
   require first == end or entries[first].depth == depth
   require end == entries.size or entries[end].depth <= depth
   require every at in first..end {
@@ -130,7 +124,7 @@ proof fn builds_the_same<Place>(
   back: Outline<Row<Place>>,
   trees: [Tree],
 ) {
-  require is_outline_of(outline, roots), has_rows_of(back, outline)
+  require outline.is_walk_of(roots, tree => tree.children), has_rows_of(back, outline)
   require any nodes: List<Tree> { are_built(back, nodes) and trees == back.under(none, nodes) }
   claim trees == roots
 
@@ -150,7 +144,9 @@ proof fn are_the_same_from<Place>(
   nodes: [Tree],
   first: Int,
 ) {
-  require is_outline_of(outline, roots), has_rows_of(back, outline), are_built(back, nodes)
+  require outline.is_walk_of(roots, tree => tree.children),
+    has_rows_of(back, outline),
+    are_built(back, nodes)
   require 0 <= first <= nodes.size
   decreases nodes.size - first
   claim every at in first..nodes.size { nodes[at] == outline.entries[at].item }

@@ -11,7 +11,7 @@ spec fn is_walking<Node>(
   children_of: fn(Node) -> Siblings<Node>,
 ) -> Bool {
   found = walked(nodes_of(entries), depths_of(entries)) + waiting(ahead, depths_of(entries))
-  skips_no_depth(entries)
+  skips_no_depth(entries, entry => entry.depth)
     and can_follow(ahead, entries)
     and identical(family(none, found), roots)
     and every at, entry in entries {
@@ -89,7 +89,7 @@ proof fn walks_on<Node>(
   claim is_walking(entries, ahead, roots, children_of)
 
   others = waiting(before, depths_of(earlier))[1..]
-  prove skips_no_depth(entries)
+  prove skips_no_depth(entries, entry => entry.depth)
   prove can_follow(ahead, entries)
   prove identical(
     walked(nodes_of(earlier), depths_of(earlier)) + waiting(before, depths_of(earlier)),
