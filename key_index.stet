@@ -15,26 +15,21 @@ pub fn of<K: Key + Copy>(keys: [K]) -> KeyIndex<K> {
       or (result.duplicates.get(result.first_rows[key]) is some(rows) and rows.has(row))
   }
 
-  var first_rows = Map<K, Size>(), duplicates = Map<Size, Rows>()
-  first_rows.reserve(keys.size)
-  for row, key in keys {
-    invariant every known, first in first_rows {
-      first < row and is_first_row(keys, first) and keys[first] == known
-    }
-
-    invariant every earlier in 0..row { first_rows.has(keys[earlier]) }
-    invariant every first, rows in duplicates {
-      are_with_one_key(keys, rows) and rows[0] == first and rows.all(each => each < row)
+  var duplicates = Map<Size, Rows>()
+  first_rows = find_first_rows(keys, (row, first) => {
+    invariant every at, rows in duplicates {
+      are_with_one_key(keys, rows) and rows[0] == at and rows.all(each => each < row)
     }
 
     invariant every earlier in 0..row {
       is_first_row(keys, earlier)
-        or (duplicates.get(first_rows[keys[earlier]]) is some(rows) and rows.has(earlier))
+        or (keys.find(keys[earlier]) is some(at)
+          and duplicates.get(at) is some(rows)
+          and rows.has(earlier))
     }
 
-    first = first_rows.get_or_insert(key, row)
     if first != row { duplicates.get_or_insert_by(first, () => [first]).push(row) }
-  }
+  })
 
   KeyIndex { first_rows, duplicates }
 }
@@ -46,7 +41,16 @@ pub fn first_row_of_each<K: Key + Copy>(keys: [K]) -> List<Size> {
     first <= row and is_first_row(keys, first) and keys[first] == keys[row]
   }
 
-  var first_rows = Map<K, Size>(), firsts = List<Size>()
+  var firsts = List<Size>()
+  _ = find_first_rows(keys, (_, first) => firsts.push(first))
+  firsts
+}
+
+// Calls `visit` with each row in order and the first row that has its key, and returns those first
+// rows by their keys.
+fn find_first_rows<K: Key + Copy>(keys: [K], visit: fn(Int, Size)) -> Map<K, Size> {
+  var first_rows = Map<K, Size>()
+  first_rows.reserve(keys.size)
   for row, key in keys {
     invariant every known, first in first_rows {
       first < row and is_first_row(keys, first) and keys[first] == known
@@ -54,10 +58,10 @@ pub fn first_row_of_each<K: Key + Copy>(keys: [K]) -> List<Size> {
 
     invariant every earlier in 0..row { first_rows.has(keys[earlier]) }
 
-    firsts.push(first_rows.get_or_insert(key, row))
+    visit(row, first_rows.get_or_insert(key, row))
   }
 
-  firsts
+  first_rows
 }
 
 pub fn refuse_duplicates<K: Key + Copy>(keys: [K]) fails Faulty {
