@@ -6,7 +6,12 @@ part proofs/arrange
 // Where a row belongs. A detached row has a fault, so it has no place in the trees.
 pub type Link = root | child_of(Size) | detached
 
+// `row` is the position of a link. That's a row's own position, unless the links are a Plan's.
 pub data Place { row: Size, depth: Size }
+
+// A Plan has a link for each slot, so its places name slots, and the claims about them say so. The
+// field keeps its name since importers can use it.
+internal spec fn Place.slot(self) -> Size { @row }
 
 // Each row's children, and the roots, as linked lists in row order.
 type Families { first_root: Size?, first_child: List<Size?>, next_sibling: List<Size?> }

@@ -1,7 +1,7 @@
-// Makes trees of faulty rows, and leaves out only those that can't have a place.
+// Carries out what repair_plan.stet has planned, and holds the result that a user gets.
 
 import ./arrange { Link, Place }
-import ./mending { Plan, Slot }
+import ./repair_plan { Plan, Slot }
 import ./faults { Fault }
 import ./outline { Outline }
 
@@ -13,7 +13,7 @@ pub type Member<Row, K> =
   | stand_in(K, Size)
 
 // A repair of rows with parent keys or paths. An Outline only borrows its items, so this owns the
-// stand-ins, and each place names one of `members`.
+// stand-ins. `members` has one for each slot of the plan, and `places` has those slots' order.
 pub type Repair<Row, K> {
   internal readonly members: List<Member<Row, K>>,
   internal readonly places: List<Place>,
@@ -22,10 +22,10 @@ pub type Repair<Row, K> {
   // The positions of the empty paths, and of the duplicates other than the first, in order.
   pub left_out: List<Size>,
 }
-  claim every place in @places { place.row < @members.size }
+  claim every place in @places { place.slot() < @members.size }
   claim outline.skips_no_depth(@places, place => place.depth)
   claim every at, place in @places {
-    if @members.get(place.row) is some(:stand_in(_, _)) {
+    if @members.get(place.slot()) is some(:stand_in(_, _)) {
       at + 1 < @places.size and @places[at + 1].depth > place.depth
     }
   }
@@ -51,7 +51,7 @@ pub fn of_plan<Row, K: Copy>(
   take faults: List<Fault>,
 ) -> Repair<Row, K> {
   require plan.row_count == rows.size
-  proved require plan.is_sound()
+  proved require plan.makes_trees()
   claim result.follows(rows, old plan) and result.faults == old faults
 
   var members = List<Member<Row, K>>()
@@ -70,11 +70,11 @@ pub fn of_plan<Row, K: Copy>(
 
   // Each stand-in has a child, which is placed below it.
   prove every at, place in places {
-    if members[place.row] is :stand_in(_, _) {
+    if members[place.slot()] is :stand_in(_, _) {
       at + 1 < places.size and places[at + 1].depth > place.depth
     }
   } by {
-    if plan.links.find(:child_of(place.row)) is some(child) {
+    if plan.links.find(:child_of(place.slot())) is some(child) {
       arrange.parent_is_no_leaf(plan.links, places, at, child)
     }
   }

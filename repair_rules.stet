@@ -3,7 +3,7 @@
 
 import ./arrange { Link }
 import ./key_index { is_first_row }
-import ./mending { Plan, Slot }
+import ./repair_plan { Plan, Slot }
 import ./rules { is_missing, link_to, row_above }
 
 // Rows with parent keys.

@@ -11,7 +11,7 @@ must not panic
 import ./arrange
 import ./faults
 import ./linking
-import ./mending
+import ./repair_plan
 import ./outline
 import ./path_text
 import ./repair
@@ -34,8 +34,8 @@ pub type Separator = path_text.Separator
 // Only the claims use these.
 pub type Link = arrange.Link
 pub type Place = arrange.Place
-pub type Plan<K> = mending.Plan<K>
-pub type Slot<K> = mending.Slot<K>
+pub type Plan<K> = repair_plan.Plan<K>
+pub type Slot<K> = repair_plan.Slot<K>
 
 // The failure for a node that has the key of one of its own ancestors. It has the keys from that
 // ancestor down to the node's parent. It's declared here since a `catch` can't name a generic type
@@ -158,7 +158,7 @@ pub fn repair_parent_rows<Row, K: Key + Copy>(
   keys = rows.map(key_of)
   parent_keys = rows.map(parent_of)
   found = salvage.of_rows(rows, linking.by_parent_key(keys, parent_keys)).faults
-  repair.of_plan(rows, mending.by_parent_key(keys, parent_keys), found)
+  repair.of_plan(rows, repair_plan.by_parent_key(keys, parent_keys), found)
 }
 
 // Reads rows in outline order, where a root has depth 0 and each row comes after its parent, one
@@ -232,7 +232,7 @@ pub fn repair_depth_rows<Row, K: Key + Copy>(
   depths = rows.map(depth_of)
   keys = rows.map(key_of)
   found = salvage.of_rows(rows, linking.by_depth_with_keys(depths, keys)).faults
-  repair.of_links(rows, mending.by_depth_with_keys(depths, keys), found)
+  repair.of_links(rows, repair_plan.by_depth_with_keys(depths, keys), found)
 }
 
 // Like from_depth_rows, for rows that have no key or may repeat, as a screw does in a parts list.
@@ -285,7 +285,7 @@ pub fn repair_unkeyed_depth_rows<Row>(rows: [Row], depth_of: fn(Row) -> Int) -> 
 
   depths = rows.map(depth_of)
   found = salvage.of_rows(rows, linking.by_depth(depths)).faults
-  repair.of_links(rows, mending.by_depth(depths), found)
+  repair.of_links(rows, repair_plan.by_depth(depths), found)
 }
 
 // Reads rows that each have a path, which is the keys from a root down to the row itself. A parent
@@ -339,7 +339,7 @@ pub fn repair_path_rows<Row, K: Key + Copy>(
 
   paths = rows.map(path_of)
   found = salvage.of_rows(rows, linking.by_path(paths)).faults
-  repair.of_plan(rows, mending.by_path(paths), found)
+  repair.of_plan(rows, repair_plan.by_path(paths), found)
 }
 
 // Like from_path_rows, for rows whose path is one text, such as `src/ui/menu`. Its keys are those

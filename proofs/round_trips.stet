@@ -269,7 +269,7 @@ proof fn repair_has_unique_keys(
         key_of(outline.entries[earlier].item) != key_of(outline.entries[at].item)
       }
     } by {
-      slots_differ(repair, rows, plan, repair.places[earlier].row, repair.places[at].row)
+      slots_differ(repair, rows, plan, repair.places[earlier].slot(), repair.places[at].slot())
     }
   }
 }
@@ -340,9 +340,9 @@ proof fn extends_parent_path(
   require repair.follows(rows, plan), is_plan_by_path(plan, names, rows.map(row => row.path))
 
   spec key = last_key_of(outline.entries[at].item)
-  claim names[repair.places[at].row]
+  claim names[repair.places[at].slot()]
     == if outline.parent_of(at) is some(parent) {
-      names[repair.places[parent].row] + [key]
+      names[repair.places[parent].slot()] + [key]
     } else {
       [key]
     }
@@ -385,7 +385,7 @@ proof fn repair_has_writable_keys(
         extends_parent_path(repair, outline, rows, plan, names, parent)
       }
 
-      has_writable_name(rows, plan, names, repair.places[at].row, separator)
+      has_writable_name(rows, plan, names, repair.places[at].slot(), separator)
     }
   }
 }

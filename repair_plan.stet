@@ -1,6 +1,7 @@
-// Works out where a repair puts each row. Like linking.stet, this only deals in rows' positions.
+// Plans a repair, by working out where each row and stand-in goes. Like linking.stet, this only
+// deals in rows' positions, and repair.stet then puts the rows themselves in place.
 
-part proofs/mending
+part proofs/repair_plan
 
 import ./arrange { Link, are_trees, is_loop }
 import ./key_index { is_first_row }
@@ -27,7 +28,7 @@ pub fn Slot.position<K>(self) -> Size {
 pub fn by_parent_key<K: Key + Copy>(keys: [K], parent_keys: [K?]) -> Plan<K> {
   require parent_keys.size == keys.size
   claim result.row_count == keys.size
-  claim result.is_sound()
+  claim result.makes_trees()
   claim repair_rules.is_plan_by_key(result, keys, parent_keys)
   claim repair_rules.has_each_row_once(result, keys.size)
   claim repair_rules.keeps_sound_parents(result, rules.links_by_key(keys, parent_keys))
@@ -114,7 +115,7 @@ fn cut_loops(links: [Link]) -> List<Link> {
 // for it.
 pub fn by_path<K: Key + Copy>(paths: [List<K>]) -> Plan<K> {
   claim result.row_count == paths.size
-  claim result.is_sound()
+  claim result.makes_trees()
   claim any names: List<List<K>> { repair_rules.is_plan_by_path(result, names, paths) }
   claim repair_rules.has_each_row_once(result, paths.size)
   claim repair_rules.keeps_sound_parents(result, rules.links_by_path(paths))
@@ -220,11 +221,14 @@ pub fn by_depth_with_keys<K: Key + Copy>(depths: [Int], keys: [K]) -> List<Link>
   links
 }
 
-// Whether it makes trees, in which each stand-in has a child.
-pub spec fn Plan.is_sound<K>(self) -> Bool {
+// Whether its links form trees, in which each stand-in has a child.
+internal spec fn Plan.makes_trees<K>(self) -> Bool {
   @links.size == @slots.size and are_trees(@links) and every at, slot in @slots {
     if slot is :stand_in(_, _) {
       any link in @links { link is :child_of(parent) and parent == at }
     }
   }
 }
+
+// An older name for makes_trees, which importers' claims may use. Nothing in the package does.
+pub spec fn Plan.is_sound<K>(self) -> Bool { @makes_trees() }

@@ -1,6 +1,6 @@
-// Lemmas about mending links.
+// Lemmas about planning a repair.
 
-part of mending
+part of repair_plan
 
 spec fn starts_a_loop(loops: [List<Size>], row: Int) -> Bool {
   any rows in loops { rows.size > 0 and rows[0] == row }
@@ -144,7 +144,7 @@ proof fn has_prefix<K: Equal>(links: [Link], names: [List<K>], path: [K], prefix
 
 proof fn path_plan_is_harmless<K: Equal>(plan: Plan<K>, names: [List<K>], paths: [List<K>]) {
   require repair_rules.is_plan_by_path(plan, names, paths)
-  claim plan.is_sound()
+  claim plan.makes_trees()
   claim repair_rules.has_each_row_once(plan, paths.size)
   claim repair_rules.keeps_sound_parents(plan, rules.links_by_path(paths))
 
