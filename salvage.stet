@@ -28,6 +28,7 @@ pub fn of_rows<Row>(rows: [Row], linked: Linked) -> Salvage<Row> {
   }
 
   claim rules.reports_loops(result.faults, linked.links)
+  claim result.faults == faults_of(linked)
   claim faults.are_in_order(result.faults) and faults.are_distinct(result.faults)
 
   places = arrange.reading_order(linked.links)
@@ -38,12 +39,23 @@ pub fn of_rows<Row>(rows: [Row], linked: Linked) -> Salvage<Row> {
     arrange.loop_has_no_place(linked.links, places, row)
   }
 
+  Salvage { sound: outline.of_places(rows, places), faults: report(linked, left_out), left_out }
+}
+
+// Returns just the faults of a salvage, since a repair has to report the very same ones.
+pub fn faults_of(linked: Linked) -> List<Fault> {
+  report(linked, arrange.left_out(linked.links.size, arrange.reading_order(linked.links)))
+}
+
+// Adds the loops to the links' own faults. No row on a loop has a place, so only the rows that are
+// left out are searched.
+fn report(linked: Linked, left_out: [Size]) -> List<Fault> {
+  proved require every row in left_out { row < linked.links.size }
+
   var found = copy linked.faults
   loops = arrange.loops(linked.links, left_out)
   for each in loops { found.push(:parent_loop(each)) }
-  prove every each in loops { found.has(:parent_loop(each)) }
-  prove rules.reports_loops(found, linked.links)
-  Salvage { sound: outline.of_places(rows, places), faults: faults.in_order(found), left_out }
+  faults.in_order(found)
 }
 
 // Returns the outline of all the rows, or fails if there was any fault.
