@@ -1,6 +1,8 @@
-// This file is only here for its proofs, and the package's users can't import it.
+// Proves what takes several calls: that trees come back the same, and that repairs read back. Its
+// part proofs/every_call.stet has each public call proved by itself. Both are only here for their
+// proofs, and the package's users can't import them.
 
-part proofs/round_trips
+part proofs/every_call, proofs/round_trips
 
 import ./arrange
 import ./key_index { is_first_row }
@@ -17,14 +19,14 @@ import ./tree_rows {
 
 pub data Tree { key: Text, value: Int, children: List<Tree> }
 
-// `place` is a parent's key, a depth or a path.
-data Row<Place> { key: Text, value: Int, place: Place }
+// `location` is a parent's key, a depth or a path.
+data Row<Location> { key: Text, value: Int, location: Location }
 
-fn row_of<Place>(tree: Tree, take place: Place) -> Row<Place> {
-  Row { key: tree.key, value: tree.value, place }
+fn row_of<Location>(tree: Tree, take location: Location) -> Row<Location> {
+  Row { key: tree.key, value: tree.value, location }
 }
 
-fn tree_of<Place>(row: Row<Place>, take children: List<Tree>) -> Tree {
+fn tree_of<Location>(row: Row<Location>, take children: List<Tree>) -> Tree {
   Tree { key: row.key, value: row.value, children }
 }
 
@@ -36,9 +38,9 @@ pub fn by_depths(roots: [Tree]) -> List<Tree> fails Faulty {
   proof has_all_keys(outline, roots)
   rows = outline.to_depth_rows((tree, depth) => row_of(tree, Int(depth)))
   prove rows.map(row => row.key) == all_keys(roots)
-  prove rows.map(row => row.place) == outline.depths()
+  prove rows.map(row => row.location) == outline.depths()
   proof has_sound_depths(outline)
-  back = tree_rows.from_depth_rows(rows, row => row.key, row => row.place)
+  back = tree_rows.from_depth_rows(rows, row => row.key, row => row.location)
   trees: List<Tree> = back.to_trees(tree_of)
   proof builds_the_same(outline, roots, back, trees)
   trees
@@ -52,9 +54,9 @@ pub fn by_parent_keys(roots: [Tree]) -> List<Tree> fails Faulty {
   proof has_all_keys(outline, roots)
   rows = outline.to_parent_rows(tree => tree.key, (tree, parent) => row_of(tree, parent))
   spec keys = rows.map(row => row.key)
-  spec parent_keys = rows.map(row => row.place)
+  spec parent_keys = rows.map(row => row.location)
   proof has_key_links(outline, keys, parent_keys)
-  back = tree_rows.from_parent_rows(rows, row => row.key, row => row.place)
+  back = tree_rows.from_parent_rows(rows, row => row.key, row => row.location)
   proof keeps_rows(back, rows, rules.links_by_key(keys, parent_keys), outline.depths())
   trees: List<Tree> = back.to_trees(tree_of)
   proof builds_the_same(outline, roots, back, trees)
@@ -70,9 +72,9 @@ pub fn by_paths(roots: [Tree]) -> List<Tree> fails Faulty {
   proof has_all_keys(outline, roots)
   spec keys = outline.keys(tree => tree.key)
   rows = outline.to_path_rows(tree => tree.key, (tree, path) => row_of(tree, path))
-  spec paths = rows.map(row => row.place)
+  spec paths = rows.map(row => row.location)
   proof has_path_links(outline, keys, paths)
-  back = tree_rows.from_path_rows(rows, row => row.place)
+  back = tree_rows.from_path_rows(rows, row => row.location)
   proof keeps_rows(back, rows, rules.links_by_path(paths), outline.depths())
   trees: List<Tree> = back.to_trees(tree_of)
   proof builds_the_same(outline, roots, back, trees)
@@ -106,13 +108,13 @@ pub fn by_text_paths(roots: [Tree], separator: Separator) -> List<Tree> fails Fa
       Row {
         key: tree_rows.path_keys(text, separator).last() else "",
         value: tree.value,
-        place: text,
+        location: text,
       }
     },
   )
-  spec paths = rows.map(row => tree_rows.path_keys(row.place, separator))
+  spec paths = rows.map(row => tree_rows.path_keys(row.location, separator))
   proof has_path_links(outline, keys, paths)
-  back = tree_rows.from_text_path_rows(rows, separator, row => row.place)
+  back = tree_rows.from_text_path_rows(rows, separator, row => row.location)
   proof keeps_rows(back, rows, rules.links_by_path(paths), outline.depths())
   trees: List<Tree> = back.to_trees(tree_of)
   proof builds_the_same(outline, roots, back, trees)
@@ -125,282 +127,16 @@ spec fn keys_of(tree: Tree) -> [Text] {
   [tree.key] + tree.children.flat_map(child => keys_of(child))
 }
 
-// A generic function is only proved for the types and closures that the package gives it. These
-// calls pass on whatever functions they're given, so each public call is proved for all of those,
-// and for text keys.
-
-pub data Record { id: Int, text: Text, parent: Text?, path: List<Text> }
-pub data Rejected { id: Int }
-
-pub fn any_trees(roots: [Record], children_of: fn(Record) -> [Record]) -> Outline<Record> {
-  tree_rows.from_trees(roots, children_of)
-}
-
-pub fn any_trees_by(
-  roots: [Record],
-  children_of: fn(Record) -> List<read Record>,
-) -> Outline<Record> {
-  tree_rows.from_trees_by(roots, children_of)
-}
-
-pub fn any_keyed_trees(
-  roots: [Record],
-  key_of: fn(Record) -> Text,
-  children_of: fn(Record) -> [Record],
-) -> Outline<Record> fails Looped<Text> {
-  tree_rows.from_keyed_trees(roots, key_of, children_of)
-}
-
-pub fn any_keyed_trees_by(
-  roots: [Record],
-  key_of: fn(Record) -> Text,
-  children_of: fn(Record) -> List<read Record>,
-) -> Outline<Record> fails Looped<Text> {
-  tree_rows.from_keyed_trees_by(roots, key_of, children_of)
-}
-
-pub fn any_parent_rows(
-  rows: [Record],
-  key_of: fn(Record) -> Text,
-  parent_of: fn(Record) -> Text?,
-) -> Outline<Record> fails Faulty {
-  from rows
-
-  tree_rows.from_parent_rows(rows, key_of, parent_of)
-}
-
-pub fn any_depth_rows(
-  rows: [Record],
-  key_of: fn(Record) -> Text,
-  depth_of: fn(Record) -> Int,
-) -> Outline<Record> fails Faulty {
-  from rows
-
-  tree_rows.from_depth_rows(rows, key_of, depth_of)
-}
-
-pub fn any_unkeyed_depth_rows(rows: [Record], depth_of: fn(Record) -> Int) -> Outline<Record>
-    fails Faulty {
-  from rows
-
-  tree_rows.from_unkeyed_depth_rows(rows, depth_of)
-}
-
-pub fn any_path_rows(rows: [Record], path_of: fn(Record) -> List<Text>) -> Outline<Record>
-    fails Faulty {
-  from rows
-
-  tree_rows.from_path_rows(rows, path_of)
-}
-
-pub fn make_any_trees(
-  outline: Outline<Record>,
-  build: fn(Record, take List<Record>) -> Record fails Rejected,
-) -> List<Record> fails Rejected {
-  outline.to_trees(build)
-}
-
-pub fn make_any_depth_rows(
-  outline: Outline<Record>,
-  make_row: fn(Record, Size) -> Record fails Rejected,
-) -> List<Record> fails Rejected {
-  outline.to_depth_rows(make_row)
-}
-
-pub fn make_any_parent_rows(
-  outline: Outline<Record>,
-  key_of: fn(Record) -> Text,
-  make_row: fn(Record, take Text?) -> Record fails Rejected,
-) -> List<Record> fails Rejected | Faulty {
-  outline.to_parent_rows(key_of, make_row)
-}
-
-pub fn make_any_path_rows(
-  outline: Outline<Record>,
-  key_of: fn(Record) -> Text,
-  make_row: fn(Record, take List<Text>) -> Record fails Rejected,
-) -> List<Record> fails Rejected | Faulty {
-  outline.to_path_rows(key_of, make_row)
-}
-
-// The calls that take keys again, for Int keys.
-
-pub fn any_int_keyed_trees(
-  roots: [Record],
-  key_of: fn(Record) -> Int,
-  children_of: fn(Record) -> [Record],
-) -> Outline<Record> fails Looped<Int> {
-  tree_rows.from_keyed_trees(roots, key_of, children_of)
-}
-
-pub fn any_int_keyed_trees_by(
-  roots: [Record],
-  key_of: fn(Record) -> Int,
-  children_of: fn(Record) -> List<read Record>,
-) -> Outline<Record> fails Looped<Int> {
-  tree_rows.from_keyed_trees_by(roots, key_of, children_of)
-}
-
-pub fn any_int_parent_rows(
-  rows: [Record],
-  key_of: fn(Record) -> Int,
-  parent_of: fn(Record) -> Int?,
-) -> Outline<Record> fails Faulty {
-  from rows
-
-  tree_rows.from_parent_rows(rows, key_of, parent_of)
-}
-
-pub fn any_int_depth_rows(
-  rows: [Record],
-  key_of: fn(Record) -> Int,
-  depth_of: fn(Record) -> Int,
-) -> Outline<Record> fails Faulty {
-  from rows
-
-  tree_rows.from_depth_rows(rows, key_of, depth_of)
-}
-
-pub fn any_int_path_rows(rows: [Record], path_of: fn(Record) -> List<Int>) -> Outline<Record>
-    fails Faulty {
-  from rows
-
-  tree_rows.from_path_rows(rows, path_of)
-}
-
-pub fn make_any_int_parent_rows(
-  outline: Outline<Record>,
-  key_of: fn(Record) -> Int,
-  make_row: fn(Record, take Int?) -> Record fails Rejected,
-) -> List<Record> fails Rejected | Faulty {
-  outline.to_parent_rows(key_of, make_row)
-}
-
-pub fn make_any_int_path_rows(
-  outline: Outline<Record>,
-  key_of: fn(Record) -> Int,
-  make_row: fn(Record, take List<Int>) -> Record fails Rejected,
-) -> List<Record> fails Rejected | Faulty {
-  outline.to_path_rows(key_of, make_row)
-}
-
-// The repairs, for text keys and for Int keys.
-
-pub fn repair_any_unkeyed_depth_rows(
-  rows: [Record],
-  depth_of: fn(Record) -> Int,
-) -> DepthRepair<Record> {
-  from rows
-
-  tree_rows.repair_unkeyed_depth_rows(rows, depth_of)
-}
-
-pub fn repair_any_depth_rows(
-  rows: [Record],
-  key_of: fn(Record) -> Text,
-  depth_of: fn(Record) -> Int,
-) -> DepthRepair<Record> {
-  from rows
-
-  tree_rows.repair_depth_rows(rows, key_of, depth_of)
-}
-
-pub fn repair_any_int_depth_rows(
-  rows: [Record],
-  key_of: fn(Record) -> Int,
-  depth_of: fn(Record) -> Int,
-) -> DepthRepair<Record> {
-  from rows
-
-  tree_rows.repair_depth_rows(rows, key_of, depth_of)
-}
-
-pub fn repair_any_parent_rows(
-  rows: [Record],
-  key_of: fn(Record) -> Text,
-  parent_of: fn(Record) -> Text?,
-) -> Repair<Record, Text> {
-  tree_rows.repair_parent_rows(rows, key_of, parent_of)
-}
-
-pub fn list_any_repair(repair: Repair<Record, Text>) -> Outline<Member<Record, Text>> {
-  repair.outline()
-}
-
-pub fn repair_any_int_parent_rows(
-  rows: [Record],
-  key_of: fn(Record) -> Int,
-  parent_of: fn(Record) -> Int?,
-) -> Repair<Record, Int> {
-  tree_rows.repair_parent_rows(rows, key_of, parent_of)
-}
-
-pub fn list_any_int_repair(repair: Repair<Record, Int>) -> Outline<Member<Record, Int>> {
-  repair.outline()
-}
-
-pub fn repair_any_path_rows(
-  rows: [Record],
-  path_of: fn(Record) -> List<Text>,
-) -> Repair<Record, Text> {
-  tree_rows.repair_path_rows(rows, path_of)
-}
-
-pub fn repair_any_int_path_rows(
-  rows: [Record],
-  path_of: fn(Record) -> List<Int>,
-) -> Repair<Record, Int> {
-  tree_rows.repair_path_rows(rows, path_of)
-}
-
-// The calls for paths as one text.
-
-pub fn any_text_path_rows(
-  rows: [Record],
-  separator: Separator,
-  text_of: fn(Record) -> Text,
-) -> Outline<Record> fails Faulty {
-  from rows
-
-  tree_rows.from_text_path_rows(rows, separator, text_of)
-}
-
-pub fn salvage_any_text_path_rows(
-  rows: [Record],
-  separator: Separator,
-  text_of: fn(Record) -> Text,
-) -> Salvage<Record> {
-  from rows
-
-  tree_rows.salvage_text_path_rows(rows, separator, text_of)
-}
-
-pub fn repair_any_text_path_rows(
-  rows: [Record],
-  separator: Separator,
-  text_of: fn(Record) -> Text,
-) -> Repair<Record, Text> {
-  from rows
-
-  tree_rows.repair_text_path_rows(rows, separator, text_of)
-}
-
-pub fn make_any_text_path_rows(
-  outline: Outline<Record>,
-  separator: Separator,
-  key_of: fn(Record) -> Text,
-  make_row: fn(Record, take Text) -> Record fails Rejected,
-) -> List<Record> fails Rejected | Faulty | Unwritable {
-  outline.to_text_path_rows(separator, key_of, make_row)
-}
-
 // A repair that's written in the form it was read in is read back with no fault. Each of these
 // returns whether every written row came back in its order and at its depth, which is to say in the
 // same trees.
 
+// A row in any form. Each read uses the fields that it needs, and `text` is a path as one text.
+pub data Record { key: Text, parent: Text?, depth: Int, path: List<Text>, text: Text }
+
 fn key_of(member: Member<Record, Text>) -> Text {
   match member {
-    :row(row) => row.text
+    :row(row) => row.key
     :stand_in(key, _) => key
   }
 }
@@ -408,7 +144,7 @@ fn key_of(member: Member<Record, Text>) -> Text {
 pub fn repaired_by_parent_keys(rows: [Record]) -> ProofOnly<Bool> fails Faulty {
   claim succeeds and result
 
-  repair = tree_rows.repair_parent_rows(rows, row => row.text, row => row.parent)
+  repair = tree_rows.repair_parent_rows(rows, row => row.key, row => row.parent)
   outline = repair.outline()
   proof repair_has_unique_keys(repair, outline, rows)
   written =
@@ -424,9 +160,9 @@ pub fn repaired_by_parent_keys(rows: [Record]) -> ProofOnly<Bool> fails Faulty {
 pub fn repaired_by_depths(rows: [Record]) -> ProofOnly<Bool> fails Faulty {
   claim succeeds and result
 
-  repair = tree_rows.repair_depth_rows(rows, row => row.text, row => row.id)
+  repair = tree_rows.repair_depth_rows(rows, row => row.key, row => row.depth)
   outline = repair.outline()
-  written = outline.to_depth_rows((row, depth) => (row.text, Int(depth)))
+  written = outline.to_depth_rows((row, depth) => (row.key, Int(depth)))
   prove are_unique(written.map(row => row.0))
   prove written.map(row => row.1) == outline.depths()
   proof has_sound_depths(outline)

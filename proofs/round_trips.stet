@@ -101,7 +101,7 @@ proof fn has_sound_depths<Item>(outline: Outline<Item>) {
 }
 
 // Whether `back` has a row for each node of `outline`, in the same order and at the same depth.
-spec fn has_rows_of<Place>(back: Outline<Row<Place>>, outline: Outline<Tree>) -> Bool {
+spec fn has_rows_of<Location>(back: Outline<Row<Location>>, outline: Outline<Tree>) -> Bool {
   back.entries.size == outline.entries.size
     and back.depths() == outline.depths()
     and every at, entry in outline.entries {
@@ -110,7 +110,7 @@ spec fn has_rows_of<Place>(back: Outline<Row<Place>>, outline: Outline<Tree>) ->
     }
 }
 
-spec fn are_built<Place>(back: Outline<Row<Place>>, nodes: [Tree]) -> Bool {
+spec fn are_built<Location>(back: Outline<Row<Location>>, nodes: [Tree]) -> Bool {
   nodes.size == back.entries.size and every at, entry in back.entries {
     nodes[at].key == entry.item.key
       and nodes[at].value == entry.item.value
@@ -118,10 +118,10 @@ spec fn are_built<Place>(back: Outline<Row<Place>>, nodes: [Tree]) -> Bool {
   }
 }
 
-proof fn builds_the_same<Place>(
+proof fn builds_the_same<Location>(
   outline: Outline<Tree>,
   roots: [Tree],
-  back: Outline<Row<Place>>,
+  back: Outline<Row<Location>>,
   trees: [Tree],
 ) {
   require outline.is_walk_of(roots, tree => tree.children), has_rows_of(back, outline)
@@ -137,10 +137,10 @@ proof fn builds_the_same<Place>(
 }
 
 // An entry's children come after it, so this works back from the last one.
-proof fn are_the_same_from<Place>(
+proof fn are_the_same_from<Location>(
   outline: Outline<Tree>,
   roots: [Tree],
-  back: Outline<Row<Place>>,
+  back: Outline<Row<Location>>,
   nodes: [Tree],
   first: Int,
 ) {
@@ -157,9 +157,9 @@ proof fn are_the_same_from<Place>(
   }
 }
 
-proof fn has_same_family<Place>(
+proof fn has_same_family<Location>(
   outline: Outline<Tree>,
-  back: Outline<Row<Place>>,
+  back: Outline<Row<Location>>,
   nodes: [Tree],
   parent: Int?,
 ) {
@@ -249,7 +249,7 @@ proof fn repair_has_unique_keys(
   outline: Outline<Member<Record, Text>>,
   rows: [Record],
 ) {
-  spec keys = rows.map(row => row.text)
+  spec keys = rows.map(row => row.key)
   spec parent_keys = rows.map(row => row.parent)
 
   require outline.lists(repair.members, repair.places)
@@ -281,7 +281,7 @@ proof fn slots_differ(
   one: Int,
   other: Int,
 ) {
-  spec keys = rows.map(row => row.text)
+  spec keys = rows.map(row => row.key)
 
   require repair.follows(rows, plan), is_plan_by_key(plan, keys, rows.map(row => row.parent))
   require 0 <= one < plan.slots.size, 0 <= other < plan.slots.size, one != other
