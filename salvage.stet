@@ -52,9 +52,26 @@ pub fn faults_of(linked: Linked) -> List<Fault> {
 fn report(linked: Linked, left_out: [Size]) -> List<Fault> {
   proved require every row in left_out { row < linked.links.size }
 
+  spec has_all_loops = every row in 0..linked.links.size {
+    if arrange.is_on_loop(linked.links, row) { left_out.has(row) }
+  }
+
+  claim every fault in linked.faults { result.has(fault) }
+  claim every fault in result {
+    linked.faults.has(fault) or rules.is_loop_fault(fault, linked.links)
+  }
+
+  claim if has_all_loops { rules.reports_loops(result, linked.links) }
+  claim faults.are_in_order(result) and faults.are_distinct(result)
+  claim if not left_out.is_empty() and arrange.never_reach_a_top(linked.links, left_out) {
+    not result.is_empty()
+  }
+
   var found = copy linked.faults
   loops = arrange.loops(linked.links, left_out)
   for each in loops { found.push(:parent_loop(each)) }
+  prove every each in loops { found.has(:parent_loop(each)) }
+  prove if has_all_loops { rules.reports_loops(found, linked.links) }
   faults.in_order(found)
 }
 
