@@ -1,8 +1,17 @@
 # tree_rows
 
-A Stet package that converts nested trees of any type to and from flat rows with parent keys, depths or paths. It keeps siblings in order, allows several roots, and reports every orphan, duplicate, loop and skipped depth. It can also repair faulty rows, with stand-ins for missing parents. Work is close to linear in the size of the rows, and a tree can be as deep as memory allows.
+tree_rows is a Stet package for hierarchies that are stored as rows and used as trees, such as a forum's threads or a parts list. It converts nested trees of any type to and from flat rows with parent keys, depths or paths. It keeps siblings in order, allows several roots, and reports every orphan, duplicate, loop and skipped depth. It can also repair faulty rows, with stand-ins for missing parents. Work is close to linear in the size of the rows, and a tree can be as deep as memory allows.
 
-Add it to your project with `stet add PATH_TO_THIS_FOLDER acme/tree_rows`, using any scope for `acme`.
+## Getting started
+Make a project and add the package to it. You can use any scope in place of `acme`.
+
+```sh
+stet new forum tool empty
+cd forum
+stet add PATH_TO_THIS_FOLDER acme/tree_rows
+```
+
+Replace src/main.stet with this program, which turns a forum's posts into threads and back into rows.
 
 ```stet
 import acme/tree_rows
@@ -32,7 +41,14 @@ fn main() {
 }
 ```
 
-That prints `[1] My mudguard rubs.` and `[1, 2] Try a narrower tire.` demo/main.stet is a longer example, with faulty rows, a repair and a parts list.
+Then `stet run src/main.stet` prints these lines.
+
+```
+[1] My mudguard rubs.
+[1, 2] Try a narrower tire.
+```
+
+For a longer example, with faulty rows, a repair and a parts list, run `stet run demo/main.stet` in this package's folder.
 
 ## The calls
 A conversion is two calls. The first reads your own nodes or rows into an `Outline`, which borrows them.
@@ -61,31 +77,7 @@ The second is a method of the Outline. Any pair works, so rows can go straight t
 - `build` and `make_row` may fail, which ends the call with their failure. If `build` is a closure, name the result's type, as in `threads: List<Comment> = …`.
 - If `build` is a named function, or passes the children on to one, have that function `take` them, as `comment` does with `take replies: List<Comment>`. One that only borrows them copies every subtree that it stores. In a development build, such as `stet run`, a chain of 10,000 rows then takes 10 seconds, against under a millisecond with `take`, and `stet check` doesn't warn of it.
 - An Outline's `entries` lists each `item` with its `depth`, parents first.
-- `from_trees` and `from_trees_by` can't tell that two nodes are the same, so they follow a loop until memory runs out. If your nodes are ids that might form one, walk them with keys.
-
-## Nodes that might contain themselves
-`from_keyed_trees` and `from_keyed_trees_by` fail with `Looped { keys }` if a node has the key of one of its own ancestors. A key may repeat anywhere else, as a shared screw or assembly does. With no loop, they give just what a walk without keys does.
-
-```stet
-var parts = Map<Text, List<Text>>()
-parts["bike"] = ["frame", "wheel"]
-parts["wheel"] = ["hub"]
-parts["hub"] = ["wheel"]
-
-products: List<Text> = ["bike"]
-sheet = {
-  outline = tree_rows.from_keyed_trees(products, id => id, id => parts.get(id) else [])
-  outline.to_depth_rows((id, depth) => "{depth},{id}").join("\n")
-} catch tree_rows.Looped { keys } {
-  "These parts contain themselves: {keys.join(", ")}"
-}
-```
-
-`sheet` is then `These parts contain themselves: wheel, hub`.
-
-- The walk stops at the first such node in reading order, without asking for its children. `keys` goes from that ancestor down to the node's parent.
-- A failure can't hold a borrow, so these keys have to own their data. Use a Text, and not a Str.
-- Reading such ids as parent rows won't find the loop, since a loop through a later duplicate row is reported only as duplicates. The rows `bike`, `wheel` in `bike`, `hub` in `wheel` and `wheel` in `hub` only give "rows 1, 3 are duplicates", as harmless rows with a shared screw would.
+- `from_trees` and `from_trees_by` can't tell that two nodes are the same, so they follow a loop until memory runs out. If your nodes are ids that might form one, walk them with keys, as [Nodes that might contain themselves](#nodes-that-might-contain-themselves) shows.
 
 ## Faulty rows
 Each `from_…_rows` call fails with `Faulty { faults }` if anything is wrong. A fault names rows by their positions, from 0. `fault.rows()` lists them, and `"{fault}"` describes it.
@@ -144,6 +136,30 @@ crumbs = outline.to_text_path_rows(
 - Only a whole separator counts, so one that has been trimmed becomes part of a key, with no fault. With `" > "`, the cell `Home > Kitchen >` has the last key `Kitchen >`.
 - Writing fails with `Faulty` if siblings share a key. Otherwise it fails with `Unwritable { entries }` if any text would be read back as other keys, since nothing is escaped. That lists the positions of the keys that are empty or hold the separator, and of any parent's key that would run into it, as `a:` would before `::`. Choose another separator for those, or use `to_path_rows`, which takes any keys.
 
+## Nodes that might contain themselves
+`from_keyed_trees` and `from_keyed_trees_by` fail with `Looped { keys }` if a node has the key of one of its own ancestors. A key may repeat anywhere else, as a shared screw or assembly does. With no loop, they give just what a walk without keys does.
+
+```stet
+var parts = Map<Text, List<Text>>()
+parts["bike"] = ["frame", "wheel"]
+parts["wheel"] = ["hub"]
+parts["hub"] = ["wheel"]
+
+products: List<Text> = ["bike"]
+sheet = {
+  outline = tree_rows.from_keyed_trees(products, id => id, id => parts.get(id) else [])
+  outline.to_depth_rows((id, depth) => "{depth},{id}").join("\n")
+} catch tree_rows.Looped { keys } {
+  "These parts contain themselves: {keys.join(", ")}"
+}
+```
+
+`sheet` is then `These parts contain themselves: wheel, hub`.
+
+- The walk stops at the first such node in reading order, without asking for its children. `keys` goes from that ancestor down to the node's parent.
+- A failure can't hold a borrow, so these keys have to own their data. Use a Text, and not a Str.
+- Reading such ids as parent rows won't find the loop, since a loop through a later duplicate row is reported only as duplicates. The rows `bike`, `wheel` in `bike`, `hub` in `wheel` and `wheel` in `hub` only give "rows 1, 3 are duplicates", as harmless rows with a shared screw would.
+
 ## What's proved
 These hold of the public calls, for every input, within the limits that follow.
 
@@ -160,10 +176,10 @@ These hold of the public calls, for every input, within the limits that follow.
 - **Reading paths as one text.** A text's keys are the parts between its separators, apart from empty ones. All that's said above of reading, salvaging and repairing paths holds of those keys.
 - **No crash or hang.** No call panics or recurses, so no depth of tree exhausts the stack. Reading or repairing rows, building trees and writing rows always end, if your functions do.
 
-rules.stet defines what each form of rows means and what counts as a fault, and repair_rules.stet defines what a repair makes of it. path_text.stet defines a text's keys, and which keys can be written.
+The proofs are about definitions that you can read. rules.stet defines what each form of rows means and what counts as a fault, and repair_rules.stet defines what a repair makes of it. path_text.stet defines a text's keys, and which keys can be written.
 
 ### Where the proofs stop
-- The package is generic, and a proof only covers the types that it's checked for. proved.stet has each call checked for one type of node or row, with text keys, with Int keys and with any functions. Other types are only checked as the demo and test/large.stet use them. To have a claim proved for your own types, put it on your function that calls the package.
+- The package is generic, and a proof only covers the types that it's checked for. proofs/every_call.stet has each call checked for one type of node or row, with text keys, with Int keys and with any functions. Other types are only checked as the demo and test/large.stet use them. To have a claim proved for your own types, put it on your function that calls the package.
 - "Trees come back the same" is proved for one type of tree, with a text key, a value and a list of children. "Repairs read back" is proved for one type of row with text keys, and for plain depths. Both are in proved.stet.
 - What's said of results is for functions of yours that only compute an answer. It doesn't cover one that uses a port or edits what it captures.
 - The proofs take it that a separator isn't empty. If you pass a plain Text, that's checked at your call, and an empty one panics. `Separator.of` avoids that.
@@ -174,11 +190,25 @@ rules.stet defines what each form of rows means and what counts as a fault, and 
 Apart from that check of the separator, no rule relies on a check at run time. Your build may still keep a few of the package's index checks, which are proved never to fail, and list them as places that can panic.
 
 ## What's only tested
-- When your functions are called: those that read a node or a row once for each, in order, `build` once for each item, with children first and siblings in order, and `make_row` once for each, in order, and not at all if there are duplicates or unwritable keys. The first failure of either ends the call, and is the one that you get.
-- That a walk with keys stops at the first loop in reading order, and doesn't ask for that node's children. Its answer and its calls of your functions are compared with a plain model, on small and generated parts lists (tests/keyed_walks.tests).
-- The whole answer for faulty rows, salvaged and repaired, in each form, is compared with a plain model, on all the small cases of several kinds and on generated ones, with Int keys and with text keys (tests/model.tests).
-- With the same rows, that a repair lists the salvaged rows in the salvage's own order, even those that aren't siblings, and lists sound rows just as a strict read does.
-- That reading texts gives the very same answer as reading their keys as lists, strictly, salvaged and repaired. What's proved is that both follow the same rules.
-- `fault.rows()`, and the texts that describe a fault, an `Unwritable` and a `Looped`.
-- Round trips with Int keys, on generated forests and very deep chains.
-- Work is close to linear. test/large.stet runs up to a million rows in deep, wide and faulty shapes of each form, and also text keys, paths of up to a million keys, paths as texts with short and very long separators, walks with keys, repairs, refusals to write rows, and reports that name a million rows. A round trip of a million rows took 0.1 to 0.5 s, or up to 1.2 s with paths and 2 s with paths as texts. Repairing one path of a million keys and writing it with depths took 0.2 s, or 0.3 s from one text. Walking a chain or a loop of a million ids with keys took 0.1 s. The size of path rows counts every key in every path, or every byte of their texts.
+These have tests, but no proof.
+
+- **When your functions are called.** A function that reads a node or a row is called once for each, in row order or the order of `entries`, so `key_of` may number the nodes as they're flattened. `build` is called once for each item, with children first and siblings in order. `make_row` is called once for each entry, in order, and not at all if there are duplicates or unwritable keys. The first failure of either ends the call, and is the one that you get.
+- **Which loop a walk reports.** A walk with keys stops at the first loop in reading order, and doesn't ask for that node's children. Its answer and its calls of your functions are compared with a plain model, on small and generated parts lists.
+- **Whole answers for faulty rows.** Salvages and repairs of each form are compared with the plain model in tests/model.tests. That's done on all the small cases of several kinds and on generated ones, with Int keys and with text keys.
+- **The whole order of a repair.** On those same rows, a repair lists the salvaged rows in the salvage's own order, even those that aren't siblings. It lists sound rows just as a strict read does.
+- **Texts and lists agree.** Reading texts gives the very same answer as reading their keys as lists, whether you read strictly, salvage or repair. What's proved is that both follow the same rules.
+- **Descriptions.** Tests check `fault.rows()`, and the texts that describe a fault, an `Unwritable` and a `Looped`.
+- **Round trips with Int keys.** These are tried on generated forests and on very deep chains.
+- **Speed.** Work is close to linear in the size of the rows. For path rows, that size counts every key in every path, or every byte of their texts.
+
+test/large.stet checks the speed. It runs up to a million rows of each form, in deep, wide and faulty shapes, and with text keys too. It also tries very long paths and separators, walks with keys, repairs, refusals to write, and reports that name a million rows. These are some of the times that it has measured.
+
+| Job | Time |
+|-|-|
+| A round trip of a million rows, with parent keys or depths | 0.1 to 0.5 s |
+| The same with paths | Up to 1.2 s |
+| The same with paths as texts | Up to 2 s |
+| Repairing one path of a million keys, and writing it with depths | 0.2 s, or 0.3 s from one text |
+| Walking a chain or a loop of a million ids with keys | 0.1 s |
+
+To check the package yourself, run `stet prove --thorough` and then `stet test --thorough --scripts` in its folder.
