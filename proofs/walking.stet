@@ -221,6 +221,7 @@ proof fn shows_loop<Node, K: Equal>(
     }
   }
 
+  // The new way is the old one down to the entry's parent, and then the entry.
   steps_down(entries, before, roots, children_of)
 }
 
