@@ -28,7 +28,6 @@ pub fn of_rows<Row>(rows: [Row], linked: Linked) -> Salvage<Row> {
   }
 
   claim rules.reports_loops(result.faults, linked.links)
-  claim result.faults == faults_of(linked)
   claim faults.are_in_order(result.faults) and faults.are_distinct(result.faults)
 
   places = arrange.reading_order(linked.links)
@@ -39,40 +38,21 @@ pub fn of_rows<Row>(rows: [Row], linked: Linked) -> Salvage<Row> {
     arrange.loop_has_no_place(linked.links, places, row)
   }
 
-  Salvage { sound: outline.of_places(rows, places), faults: report(linked, left_out), left_out }
-}
-
-// Returns just the faults of a salvage, since a repair has to report the very same ones.
-pub fn faults_of(linked: Linked) -> List<Fault> {
-  report(linked, arrange.left_out(linked.links.size, arrange.reading_order(linked.links)))
-}
-
-// Adds the loops to the links' own faults. No row on a loop has a place, so only the rows that are
-// left out are searched.
-fn report(linked: Linked, left_out: [Size]) -> List<Fault> {
-  proved require every row in left_out { row < linked.links.size }
-
-  spec has_all_loops = every row in 0..linked.links.size {
-    if arrange.is_on_loop(linked.links, row) { left_out.has(row) }
-  }
-
-  claim every fault in linked.faults { result.has(fault) }
-  claim every fault in result {
-    linked.faults.has(fault) or rules.is_loop_fault(fault, linked.links)
-  }
-
-  claim if has_all_loops { rules.reports_loops(result, linked.links) }
-  claim faults.are_in_order(result) and faults.are_distinct(result)
-  claim if not left_out.is_empty() and arrange.never_reach_a_top(linked.links, left_out) {
-    not result.is_empty()
-  }
-
   var found = copy linked.faults
   loops = arrange.loops(linked.links, left_out)
   for each in loops { found.push(:parent_loop(each)) }
   prove every each in loops { found.has(:parent_loop(each)) }
-  prove if has_all_loops { rules.reports_loops(found, linked.links) }
-  faults.in_order(found)
+  prove rules.reports_loops(found, linked.links)
+  Salvage { sound: outline.of_places(rows, places), faults: faults.in_order(found), left_out }
+}
+
+// Returns the faults for a repair to report, which have to be the very same as a salvage's. Loops
+// are found among the rows that a salvage leaves out, so that's most of its work anyway. A shortcut
+// would need a proof that it agrees, which an importer's shorter search may not find.
+pub fn faults_of<Row>(rows: [Row], linked: Linked) -> List<Fault> {
+  proved require linked.links.size == rows.size
+
+  of_rows(rows, linked).faults
 }
 
 // Returns the outline of all the rows, or fails if there was any fault.

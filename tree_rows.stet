@@ -157,7 +157,7 @@ pub fn repair_parent_rows<Row, K: Key + Copy>(
 
   keys = rows.map(key_of)
   parent_keys = rows.map(parent_of)
-  found = salvage.faults_of(linking.by_parent_key(keys, parent_keys))
+  found = salvage.faults_of(rows, linking.by_parent_key(keys, parent_keys))
   repair.of_plan(rows, repair_plan.by_parent_key(keys, parent_keys), found)
 }
 
@@ -231,7 +231,7 @@ pub fn repair_depth_rows<Row, K: Key + Copy>(
 
   depths = rows.map(depth_of)
   keys = rows.map(key_of)
-  found = salvage.faults_of(linking.by_depth_with_keys(depths, keys))
+  found = salvage.faults_of(rows, linking.by_depth_with_keys(depths, keys))
   repair.of_links(rows, repair_plan.by_depth_with_keys(depths, keys), found)
 }
 
@@ -284,7 +284,7 @@ pub fn repair_unkeyed_depth_rows<Row>(rows: [Row], depth_of: fn(Row) -> Int) -> 
   }
 
   depths = rows.map(depth_of)
-  found = salvage.faults_of(linking.by_depth(depths))
+  found = salvage.faults_of(rows, linking.by_depth(depths))
   repair.of_links(rows, repair_plan.by_depth(depths), found)
 }
 
@@ -338,7 +338,7 @@ pub fn repair_path_rows<Row, K: Key + Copy>(
   claim result.faults == salvage_path_rows(rows, path_of).faults
 
   paths = rows.map(path_of)
-  found = salvage.faults_of(linking.by_path(paths))
+  found = salvage.faults_of(rows, linking.by_path(paths))
   repair.of_plan(rows, repair_plan.by_path(paths), found)
 }
 
