@@ -47,8 +47,8 @@ pub fn first_row_of_each<K: Key + Copy>(keys: [K]) -> List<Size> {
 }
 
 // Calls `visit` with each row in order and the first row that has its key, and returns those first
-// rows by their keys.
-fn find_first_rows<K: Key + Copy>(keys: [K], visit: fn(Int, Size)) -> Map<K, Size> {
+// rows by their keys. It's inline so that guards can tell that it visits every row.
+inline fn find_first_rows<K: Key + Copy>(keys: [K], visit: fn(Int, Size)) -> Map<K, Size> {
   var first_rows = Map<K, Size>()
   first_rows.reserve(keys.size)
   for row, key in keys {
